@@ -4,3 +4,10 @@ pub module
 
 must be proved
 must not panic
+
+import ./src/calendars
+
+pub type Calendar = calendars.Calendar
+pub type Year = calendars.Year
+pub type Month = calendars.Month
+pub type Day = calendars.Day

@@ -1,0 +1,96 @@
+// The four calendars, and the lengths of their years and months.
+//
+// Years are numbered as astronomers and the CF conventions number them: year 0 comes before year 1,
+// and year -1 before that.
+
+pub type Calendar = day_360 | no_leap | all_leap | proleptic_gregorian
+
+// With eleven digits, the number of seconds between any two dates still fits in an Int.
+pub const max_year = 99_999_999_999
+
+pub type Year = Int where -max_year <= it <= max_year
+pub type Month = Int where 1 <= it <= 12
+pub type Day = Int where 1 <= it <= 31
+
+// Prints the name that the CF conventions give the calendar.
+Calendar is Shown {
+  fn text(self) -> Text {
+    match self {
+      :day_360 => "360_day"
+      :no_leap => "noleap"
+      :all_leap => "all_leap"
+      :proleptic_gregorian => "proleptic_gregorian"
+    }
+  }
+}
+
+pub fn Calendar.days_in_year(self, year: Int) -> Int {
+  claim result == match self {
+    :day_360 => 360
+    :no_leap => 365
+    :all_leap => 366
+    :proleptic_gregorian => if is_gregorian_leap_year(year) { 366 } else { 365 }
+  }
+
+  if self is :day_360 { 360 } else { 365 + @leap_days_in(year) }
+}
+
+pub fn Calendar.days_in_month(self, year: Int, month: Month) -> Day {
+  claim result == month_length(self, year, month)
+
+  @days_before_month(year, month + 1) - @days_before_month(year, month)
+}
+
+// Counts from the start of the year. Month 13 stands for the year's end.
+fn Calendar.days_before_month(self, year: Int, month: Int) -> Int {
+  require 1 <= month <= 13
+
+  if self is :day_360 { return 30 * (month - 1) }
+  days_before_common_month(month) + if month > 2 { @leap_days_in(year) } else { 0 }
+}
+
+table days_before_common_month(month: Int) -> Int {
+  1    => 0
+  2    => 31
+  3    => 59
+  4    => 90
+  5    => 120
+  6    => 151
+  7    => 181
+  8    => 212
+  9    => 243
+  10   => 273
+  11   => 304
+  12   => 334
+  else => 365
+}
+
+fn Calendar.leap_days_in(self, year: Int) -> Int {
+  match self {
+    :day_360 | :no_leap => 0
+    :all_leap => 1
+    :proleptic_gregorian => if year % 4 == 0 and (year % 100 != 0 or year % 400 == 0) {
+      1
+    } else {
+      0
+    }
+  }
+}
+
+// These define the calendars for the claims. They share nothing with the code above, so that one
+// slip can't change both.
+
+pub spec fn month_length(calendar: Calendar, year: Int, month: Int) -> Int {
+  match (calendar, month) {
+    (:day_360, _) => 30
+    (:no_leap, 2) => 28
+    (:all_leap, 2) => 29
+    (:proleptic_gregorian, 2) => if is_gregorian_leap_year(year) { 29 } else { 28 }
+    (_, 4 | 6 | 9 | 11) => 30
+    else => 31
+  }
+}
+
+pub spec fn is_gregorian_leap_year(year: Int) -> Bool {
+  if year % 100 == 0 { year % 400 == 0 } else { year % 4 == 0 }
+}

@@ -1,0 +1,20 @@
+fn month_lengths(calendar: Calendar, year: Int) -> List<Int> {
+  List.filled_by(12, index => Int(calendar.days_in_month(year, index + 1)))
+}
+
+test "a model calendar's years are all alike" {
+  year = each(-1, 0, 1850, 1900, 2000, 2024)
+  expect month_lengths(:day_360, year) == [30, 30, 30, 30, 30, 30, 30, 30, 30, 30, 30, 30]
+  expect month_lengths(:no_leap, year) == [31, 28, 31, 30, 31, 30, 31, 31, 30, 31, 30, 31]
+  expect month_lengths(:all_leap, year) == [31, 29, 31, 30, 31, 30, 31, 31, 30, 31, 30, 31]
+}
+
+test "the Gregorian rule for leap years reaches back past 1582 and year 0" {
+  gregorian = Calendar.proleptic_gregorian
+  expect [-400, -4, 0, 1200, 2000, 2024].all(year => gregorian.days_in_year(year) == 366)
+  expect [-100, -1, 1, 1500, 1900, 2023].all(year => gregorian.days_in_year(year) == 365)
+}
+
+test "a year is as long as its months" (calendar: Calendar, year: Year) {
+  expect calendar.days_in_year(year) == month_lengths(calendar, year).sum()
+}
