@@ -6,8 +6,12 @@ must be proved
 must not panic
 
 import ./src/calendars
+import ./src/dates
+import ./src/problems
 
 pub type Calendar = calendars.Calendar
 pub type Year = calendars.Year
 pub type Month = calendars.Month
 pub type Day = calendars.Day
+pub type Date = dates.Date
+pub type Problem = problems.Problem

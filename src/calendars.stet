@@ -41,8 +41,49 @@ pub fn Calendar.days_in_month(self, year: Int, month: Month) -> Day {
   @days_before_month(year, month + 1) - @days_before_month(year, month)
 }
 
+// Counts from the start of year 0, so it's negative for the years before that.
+internal fn Calendar.days_before_year(self, year: Int) -> Int {
+  require -max_year - 1 <= year <= max_year + 2
+
+  match self {
+    :day_360 => 360 * year
+    :no_leap => 365 * year
+    :all_leap => 366 * year
+    :proleptic_gregorian => 365 * year + year.ceil_div(4) - year.ceil_div(100) + year.ceil_div(400)
+  }
+}
+
+// Returns the year that a day number falls in, or none if that's beyond the range of Year.
+internal fn Calendar.year_of(self, day_number: Int) -> Year? {
+  claim (result is not none)
+    == (@days_before_year(-max_year) <= day_number < @days_before_year(max_year + 1))
+  claim if result is some(year) {
+    @days_before_year(year) <= day_number < @days_before_year(year + 1)
+  }
+
+  if day_number < @days_before_year(-max_year) or day_number >= @days_before_year(max_year + 1) {
+    return none
+  }
+
+  // Every calendar repeats after 400 years. Going by their mean length is at most a year out.
+  guess = (400 * day_number).floor_div(@days_before_year(400))
+  if day_number < @days_before_year(guess) { return guess - 1 }
+  if day_number < @days_before_year(guess + 1) { guess } else { guess + 1 }
+}
+
+// Returns the month that it is once this many days of the year have passed.
+internal fn Calendar.month_of(self, year: Int, days_passed: Int) -> Month {
+  require 0 <= days_passed < @days_in_year(year)
+
+  claim @days_before_month(year, result) <= days_passed < @days_before_month(year, result + 1)
+
+  // No month has more than 31 days, and the shorter ones never add up to a whole month's lag.
+  guess = days_passed / 31 + 1
+  if days_passed < @days_before_month(year, guess + 1) { guess } else { guess + 1 }
+}
+
 // Counts from the start of the year. Month 13 stands for the year's end.
-fn Calendar.days_before_month(self, year: Int, month: Int) -> Int {
+internal fn Calendar.days_before_month(self, year: Int, month: Int) -> Int {
   require 1 <= month <= 13
 
   if self is :day_360 { return 30 * (month - 1) }

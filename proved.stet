@@ -1,0 +1,45 @@
+// The laws that relate several calls. This file is only here for its proofs.
+
+import ./modelcal { Calendar, Date }
+import ./src/calendars { month_length }
+
+pub proof fn day_number_round_trips(date: Date) {
+  claim Date.from_day_number(date.calendar, date.day_number()) == date
+}
+
+pub proof fn later_date_has_larger_day_number(a: Date, b: Date) {
+  require a.calendar == b.calendar
+
+  claim is_earlier(a, b) == (a.day_number() < b.day_number())
+}
+
+// The two laws above would still hold if the count skipped a number. These two leave just one way
+// to number the days.
+pub proof fn counting_starts_at_year_zero(date: Date) {
+  require date.year == 0, date.month == 1, date.day == 1
+
+  claim date.day_number() == 0
+}
+
+pub proof fn next_day_counts_one_more(today: Date, tomorrow: Date) {
+  require today.calendar == tomorrow.calendar, is_day_after(today, tomorrow)
+
+  claim tomorrow.day_number() == today.day_number() + 1
+  claim tomorrow.day_of_year()
+    == if tomorrow.year == today.year { today.day_of_year() + 1 } else { 1 }
+}
+
+spec fn is_earlier(a: Date, b: Date) -> Bool {
+  if a.year != b.year { return a.year < b.year }
+  if a.month != b.month { a.month < b.month } else { a.day < b.day }
+}
+
+spec fn is_day_after(today: Date, tomorrow: Date) -> Bool {
+  if today.day < month_length(today.calendar, today.year, today.month) {
+    tomorrow.year == today.year and tomorrow.month == today.month and tomorrow.day == today.day + 1
+  } else if today.month < 12 {
+    tomorrow.year == today.year and tomorrow.month == today.month + 1 and tomorrow.day == 1
+  } else {
+    tomorrow.year == today.year + 1 and tomorrow.month == 1 and tomorrow.day == 1
+  }
+}

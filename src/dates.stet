@@ -1,0 +1,74 @@
+// Dates, and the exact arithmetic on them.
+
+import ./calendars { Calendar, Day, Month, Year, max_year, month_length }
+import ./problems { Problem }
+
+// A day in one calendar. It isn't Ordered, since `<` couldn't refuse dates of two calendars.
+pub type Date {
+  pub readonly calendar: Calendar,
+  pub readonly year: Year,
+  pub readonly month: Month,
+  pub readonly day: Day,
+}
+  claim @day <= month_length(@calendar, @year, @month)
+
+Date is Equal
+
+// Prints as 1850-01-31. The year has at least four digits, after its minus sign if it has one.
+Date is Shown {
+  fn text(self) -> Text {
+    sign = if @year < 0 { "-" } else { "" }
+    "{sign}{@year.abs().zero_pad(4)}-{@month.zero_pad(2)}-{@day.zero_pad(2)}"
+  }
+}
+
+pub fn Date.new(calendar: Calendar, year: Int, month: Int, day: Int) -> Date fails Problem {
+  claim succeeds
+    == (-max_year <= year <= max_year
+      and 1 <= month <= 12
+      and 1 <= day <= month_length(calendar, year, month))
+  claim if succeeds {
+    result.calendar == calendar and result.label() == (year, month, day)
+  }
+
+  if not (-max_year <= year <= max_year) { fail :out_of_range }
+  if not (1 <= month <= 12 and 1 <= day <= calendar.days_in_month(year, month)) {
+    fail :no_such_date(calendar, year, month, day)
+  }
+
+  Date { calendar, year, month, day }
+}
+
+// The year, the month and the day, without their calendar.
+pub fn Date.label(self) -> (Int, Int, Int) { (@year, @month, @day) }
+
+// January 1 is day 1.
+pub fn Date.day_of_year(self) -> Int {
+  claim 1 <= result <= @calendar.days_in_year(@year)
+
+  @calendar.days_before_month(@year, @month) + @day
+}
+
+// The number of days since 0000-01-01 in the date's own calendar.
+pub fn Date.day_number(self) -> Int {
+  claim has_day_number(@calendar, result)
+
+  @calendar.days_before_year(@year) + @day_of_year() - 1
+}
+
+pub fn Date.from_day_number(calendar: Calendar, day_number: Int) -> Date fails Problem {
+  claim succeeds == has_day_number(calendar, day_number)
+  claim if succeeds {
+    result.calendar == calendar and result.day_number() == day_number
+  }
+
+  year = calendar.year_of(day_number) else fail :out_of_range
+  days_passed = day_number - calendar.days_before_year(year)
+  month = calendar.month_of(year, days_passed)
+  Date { calendar, year, month, day: days_passed - calendar.days_before_month(year, month) + 1 }
+}
+
+// Whether a day number falls within the range of Year.
+pub spec fn has_day_number(calendar: Calendar, day_number: Int) -> Bool {
+  calendar.days_before_year(-max_year) <= day_number < calendar.days_before_year(max_year + 1)
+}

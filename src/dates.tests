@@ -1,0 +1,55 @@
+import time
+
+test "February ends where each calendar says" {
+  expect "{Date.new(:day_360, 2001, 2, 30)}" == "2001-02-30"
+  expect "{Date.new(:all_leap, 2001, 2, 29)}" == "2001-02-29"
+  expect Date.new(:all_leap, 2001, 2, 30) fails :no_such_date(:all_leap, 2001, 2, 30)
+  expect Date.new(:no_leap, 2000, 2, 29) fails :no_such_date(..)
+  expect Date.new(:proleptic_gregorian, 1900, 2, 29) fails :no_such_date(..)
+}
+
+test "a label that no calendar has is refused" {
+  (month, day) = each((0, 1), (13, 1), (1, 0), (1, 32), (-1, -1))
+  expect Date.new(each(Calendar.all), 1850, month, day) fails :no_such_date(..)
+}
+
+test "a year prints with at least four digits" {
+  expect "{Date.new(:no_leap, 1, 2, 3)}" == "0001-02-03"
+  expect "{Date.new(:no_leap, -1, 2, 3)}" == "-0001-02-03"
+  expect "{Date.new(:no_leap, 21_000, 2, 3)}" == "21000-02-03"
+}
+
+test "day numbers agree with a walk through the years -401 to 401" {
+  calendar = each(Calendar.all)
+  var day_number = Date.new(calendar, -401, 1, 1).day_number()
+  for year in -401..=401 {
+    if year == 0 { expect day_number == 0 }
+    var day_of_year = 1
+    for month in 1..=12 {
+      for day in 1..=calendar.days_in_month(year, month) {
+        date = Date.from_day_number(calendar, day_number)
+        expect date.label() == (year, month, day)
+        expect date.day_number() == day_number and date.day_of_year() == day_of_year
+        day_number += 1
+        day_of_year += 1
+      }
+    }
+  }
+}
+
+test "Gregorian dates agree with the standard library's" (theirs: time.Date) {
+  ours = Date.new(:proleptic_gregorian, theirs.year, theirs.month, theirs.day)
+  expect ours.day_number() == theirs.day_number() + 719_528  // Theirs count from 1970.
+  expect ours.day_of_year() == theirs.day_of_year()
+}
+
+test "the range ends with whole years" {
+  calendar = each(Calendar.all)
+  first = Date.new(calendar, -max_year, 1, 1)
+  last = Date.new(calendar, max_year, 12, calendar.days_in_month(max_year, 12))
+  expect Date.from_day_number(calendar, first.day_number()) == first
+  expect Date.from_day_number(calendar, last.day_number()) == last
+  expect Date.from_day_number(calendar, first.day_number() - 1) fails :out_of_range
+  expect Date.from_day_number(calendar, last.day_number() + 1) fails :out_of_range
+  expect Date.new(calendar, max_year + 1, 1, 1) fails :out_of_range
+}

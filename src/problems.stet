@@ -1,0 +1,17 @@
+// The ways in which a call can fail.
+
+import ./calendars { Calendar, max_year }
+
+pub type Problem =
+  | no_such_date(Calendar, Int, Int, Int)  // The numbers are the year, the month and the day.
+  | out_of_range
+
+Problem is Shown {
+  fn text(self) -> Text {
+    match self {
+      :no_such_date(calendar, year, month, day) =>
+        "the {calendar} calendar has no day {day} in month {month} of year {year}"
+      :out_of_range => "the year isn't between {-max_year} and {max_year}"
+    }
+  }
+}
