@@ -5,6 +5,8 @@ import ./src/calendars { month_length }
 
 pub proof fn day_number_round_trips(date: Date) {
   claim Date.from_day_number(date.calendar, date.day_number()) == date
+
+  day_number_names_one_date(date)
 }
 
 pub proof fn later_date_has_larger_day_number(a: Date, b: Date) {
@@ -27,6 +29,27 @@ pub proof fn next_day_counts_one_more(today: Date, tomorrow: Date) {
   claim tomorrow.day_number() == today.day_number() + 1
   claim tomorrow.day_of_year()
     == if tomorrow.year == today.year { today.day_of_year() + 1 } else { 1 }
+}
+
+pub proof fn subtracting_days_undoes_adding_them(date: Date, days: Int) {
+  claim if date.plus_days(days) returns moved { moved.minus_days(days) == date }
+  claim if date.minus_days(days) returns moved { moved.plus_days(days) == date }
+
+  day_number_names_one_date(date)
+}
+
+pub proof fn adding_the_days_between_reaches_the_other_date(start: Date, end: Date) {
+  require start.calendar == end.calendar
+
+  claim start.plus_days(start.days_until(end)) == end
+
+  day_number_names_one_date(end)
+}
+
+proof fn day_number_names_one_date(date: Date) {
+  claim every other: Date {
+    if other.calendar == date.calendar and other.day_number() == date.day_number() { other == date }
+  }
 }
 
 spec fn is_earlier(a: Date, b: Date) -> Bool {

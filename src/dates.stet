@@ -68,6 +68,33 @@ pub fn Date.from_day_number(calendar: Calendar, day_number: Int) -> Date fails P
   Date { calendar, year, month, day: days_passed - calendar.days_before_month(year, month) + 1 }
 }
 
+pub fn Date.plus_days(self, days: Int) -> Date fails Problem {
+  claim succeeds == has_day_number(@calendar, @day_number() + days)
+  claim if succeeds {
+    result.calendar == @calendar and result.day_number() == @day_number() + days
+  }
+
+  Date.from_day_number(@calendar, @day_number().checked_add(days) else fail :out_of_range)
+}
+
+pub fn Date.minus_days(self, days: Int) -> Date fails Problem {
+  claim succeeds == has_day_number(@calendar, @day_number() - days)
+  claim if succeeds {
+    result.calendar == @calendar and result.day_number() == @day_number() - days
+  }
+
+  Date.from_day_number(@calendar, @day_number().checked_sub(days) else fail :out_of_range)
+}
+
+// The result is negative if the other date is the earlier one.
+pub fn Date.days_until(self, other: Date) -> Int fails Problem {
+  claim succeeds == (@calendar == other.calendar)
+  claim if succeeds { result == other.day_number() - @day_number() }
+
+  if @calendar != other.calendar { fail :different_calendars(@calendar, other.calendar) }
+  other.day_number() - @day_number()
+}
+
 // Whether a day number falls within the range of Year.
 pub spec fn has_day_number(calendar: Calendar, day_number: Int) -> Bool {
   calendar.days_before_year(-max_year) <= day_number < calendar.days_before_year(max_year + 1)

@@ -53,3 +53,33 @@ test "the range ends with whole years" {
   expect Date.from_day_number(calendar, last.day_number() + 1) fails :out_of_range
   expect Date.new(calendar, max_year + 1, 1, 1) fails :out_of_range
 }
+
+test "the same sum lands on a different date in each calendar" {
+  expect "{Date.new(:day_360, 1850, 1, 1).plus_days(54_786)}" == "2002-03-07"
+  expect "{Date.new(:no_leap, 1850, 1, 1).plus_days(54_786)}" == "2000-02-06"
+  expect "{Date.new(:all_leap, 1850, 1, 1).plus_days(54_786)}" == "1999-09-09"
+  expect "{Date.new(:proleptic_gregorian, 1850, 1, 1).plus_days(54_786)}" == "2000-01-01"
+}
+
+test "the proleptic calendar keeps the ten days that 1582 skipped" {
+  start = Date.new(:proleptic_gregorian, 1582, 10, 4)
+  end = Date.new(:proleptic_gregorian, 1582, 10, 15)
+  expect start.days_until(end) == 11 and end.days_until(start) == -11
+}
+
+test "subtracting days crosses into year 0 and beyond" {
+  expect "{Date.new(:day_360, 1, 1, 1).minus_days(1)}" == "0000-12-30"
+  expect "{Date.new(:proleptic_gregorian, 1, 1, 1).minus_days(367)}" == "-0001-12-31"
+}
+
+test "a huge number of days is refused, and doesn't overflow" {
+  date = Date.new(each(Calendar.all), each(-1850, 1850), 1, 1)
+  days = each(Int.min_value(), Int.max_value())
+  expect date.plus_days(days) fails :out_of_range
+  expect date.minus_days(days) fails :out_of_range
+}
+
+test "days aren't counted between two calendars" {
+  expect Date.new(:no_leap, 1850, 1, 1)
+    .days_until(Date.new(:day_360, 1850, 1, 1)) fails :different_calendars(:no_leap, :day_360)
+}
