@@ -14,4 +14,5 @@ pub type Year = calendars.Year
 pub type Month = calendars.Month
 pub type Day = calendars.Day
 pub type Date = dates.Date
+pub type Landing = dates.Landing
 pub type Problem = problems.Problem

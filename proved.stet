@@ -46,6 +46,21 @@ pub proof fn adding_the_days_between_reaches_the_other_date(start: Date, end: Da
   day_number_names_one_date(end)
 }
 
+// Clamping never makes two dates change places, as it would if it spilled into the next month.
+pub proof fn adding_months_keeps_the_order(a: Date, b: Date, months: Int) {
+  require a.calendar == b.calendar, is_earlier(a, b)
+
+  claim if a.plus_months(months) returns from_a and b.plus_months(months) returns from_b {
+    not is_earlier(from_b.date(), from_a.date())
+  }
+}
+
+pub proof fn only_a_clamped_sum_cannot_be_undone(date: Date, months: Int) {
+  claim if date.plus_months(months) returns landing {
+    (landing is :exact(_)) == (landing.date().minus_months(months).date() == date)
+  }
+}
+
 proof fn day_number_names_one_date(date: Date) {
   claim every other: Date {
     if other.calendar == date.calendar and other.day_number() == date.day_number() { other == date }

@@ -1,5 +1,7 @@
 // Dates, and the exact arithmetic on them.
 
+part months
+
 import ./calendars { Calendar, Day, Month, Year, max_year, month_length }
 import ./problems { Problem }
 
