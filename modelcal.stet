@@ -5,8 +5,10 @@ pub module
 must be proved
 must not panic
 
-import ./src/calendars
-import ./src/dates
+part src/conversion
+
+import ./src/calendars { month_length }
+import ./src/dates { has_day_number }
 import ./src/problems
 
 pub type Calendar = calendars.Calendar

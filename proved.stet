@@ -1,6 +1,6 @@
 // The laws that relate several calls. This file is only here for its proofs.
 
-import ./modelcal { Calendar, Date }
+import ./modelcal { Calendar, Date, Keep }
 import ./src/calendars { month_length }
 
 pub proof fn day_number_round_trips(date: Date) {
@@ -58,6 +58,36 @@ pub proof fn adding_months_keeps_the_order(a: Date, b: Date, months: Int) {
 pub proof fn only_a_clamped_sum_cannot_be_undone(date: Date, months: Int) {
   claim if date.plus_months(months) returns landing {
     (landing is :exact(_)) == (landing.date().minus_months(months).date() == date)
+  }
+}
+
+// The harm that a conversion must never do is to change a date, or to merge two, without saying so.
+pub proof fn merged_dates_are_reported(series: [Date], to: Calendar, keep: Keep, i: Size, j: Size) {
+  require i < j < series.size, series[i].calendar == series[j].calendar, series[i] != series[j]
+
+  claim if modelcal.convert_lossy(series, to, keep) returns converted
+      and converted.dates[i] == converted.dates[j] {
+    any shift in converted.shifts { shift.index == i or shift.index == j }
+  }
+}
+
+pub proof fn conversion_keeps_the_order(
+  series: [Date],
+  to: Calendar,
+  keep: Keep,
+  i: Size,
+  j: Size,
+) {
+  require i < series.size, j < series.size
+  require series[i].calendar == series[j].calendar, is_earlier(series[i], series[j])
+
+  claim if modelcal.convert_lossy(series, to, keep) returns converted {
+    not is_earlier(converted.dates[j], converted.dates[i])
+  }
+
+  later_date_has_larger_day_number(series[i], series[j])
+  if modelcal.convert_lossy(series, to, keep) returns converted {
+    later_date_has_larger_day_number(converted.dates[j], converted.dates[i])
   }
 }
 
