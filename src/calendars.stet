@@ -3,6 +3,8 @@
 // Years are numbered as astronomers and the CF conventions number them: year 0 comes before year 1,
 // and year -1 before that.
 
+import ./problems { Problem }
+
 pub type Calendar = day_360 | no_leap | all_leap | proleptic_gregorian
 
 // With eleven digits, the number of seconds between any two dates still fits in an Int.
@@ -21,6 +23,20 @@ Calendar is Shown {
       :all_leap => "all_leap"
       :proleptic_gregorian => "proleptic_gregorian"
     }
+  }
+}
+
+// Reads any of a calendar's names in the CF conventions, in upper or lower case.
+pub fn Calendar.parse(name: Str) -> Calendar fails Problem {
+  match name.trim().lower_ascii() {
+    "360_day" => :day_360
+    "noleap" | "no_leap" | "365_day" => :no_leap
+    "all_leap" | "366_day" => :all_leap
+    "proleptic_gregorian" => :proleptic_gregorian
+
+    // Taking these for proleptic_gregorian would put "days since 0001-01-01" two days out.
+    "standard" | "gregorian" | "julian" => fail :has_julian_dates(name)
+    else => fail :unknown_calendar(name)
   }
 }
 

@@ -18,3 +18,15 @@ test "the Gregorian rule for leap years reaches back past 1582 and year 0" {
 test "a year is as long as its months" (calendar: Calendar, year: Year) {
   expect calendar.days_in_year(year) == month_lengths(calendar, year).sum()
 }
+
+test "a calendar's name reads back" {
+  calendar = each(Calendar.all)
+  expect Calendar.parse("{calendar}") == calendar
+}
+
+expect Calendar.parse("365_day") == :no_leap
+expect Calendar.parse("366_day") == :all_leap
+expect Calendar.parse(" NOLEAP ") == :no_leap
+expect Calendar.parse("") fails :unknown_calendar("")
+expect Calendar.parse("360") fails :unknown_calendar("360")
+expect Calendar.parse(each("standard", "gregorian", "julian")) fails :has_julian_dates(_)

@@ -4,6 +4,7 @@ part months
 
 import ./calendars { Calendar, Day, Month, Year, max_year, month_length }
 import ./problems { Problem }
+import ./syntax
 
 // A day in one calendar. It isn't Ordered, since `<` couldn't refuse dates of two calendars.
 pub type Date {
@@ -39,6 +40,14 @@ pub fn Date.new(calendar: Calendar, year: Int, month: Int, day: Int) -> Date fai
   }
 
   Date { calendar, year, month, day }
+}
+
+// Reads 1850-01-31. Leading zeros are optional, as in 1-1-1, and the year may have a minus sign.
+pub fn Date.parse(calendar: Calendar, text: Str) -> Date fails Problem {
+  claim if succeeds { result.calendar == calendar }
+
+  (year, month, day) = syntax.read_label(text.trim()) else fail :not_a_date(text)
+  Date.new(calendar, year.to_int() else fail :out_of_range, month, day)
 }
 
 // The year, the month and the day, without their calendar.

@@ -83,3 +83,38 @@ test "days aren't counted between two calendars" {
   expect Date.new(:no_leap, 1850, 1, 1)
     .days_until(Date.new(:day_360, 1850, 1, 1)) fails :different_calendars(:no_leap, :day_360)
 }
+
+test "a date's text reads back" (date: Date) { expect Date.parse(date.calendar, "{date}") == date }
+
+test "a date is read in the calendar that's named" {
+  expect Date.parse(:day_360, "1850-02-30") == Date.new(:day_360, 1850, 2, 30)
+  expect Date.parse(:no_leap, "1850-02-30") fails :no_such_date(:no_leap, 1850, 2, 30)
+}
+
+test "a short year is read as it's written" {
+  expect Date.parse(:no_leap, " 1-2-3\n") == Date.new(:no_leap, 1, 2, 3)
+  expect Date.parse(:no_leap, "-50-2-3") == Date.new(:no_leap, -50, 2, 3)
+}
+
+test "other text isn't a date" {
+  text = each(
+    "",
+    "1850",
+    "1850-01",
+    "-01-01",
+    "--1-01-01",
+    "1850-01-01-01",
+    "1850--1-01",
+    "1850-+1-01",
+    "31-01-1850",
+    "1850/01/01",
+    "1850-01-01 12:00",
+    "1850-01-é",
+  )
+  expect Date.parse(:no_leap, text) fails :not_a_date(_)
+}
+
+test "a year with too many digits is out of range" {
+  year = each("100000000000", "-100000000000", "99999999999999999999999")
+  expect Date.parse(:no_leap, "{year}-01-01") fails :out_of_range
+}

@@ -6,6 +6,9 @@ pub type Problem =
   | no_such_date(Calendar, Int, Int, Int)  // The numbers are the year, the month and the day.
   | out_of_range
   | different_calendars(Calendar, Calendar)
+  | unknown_calendar(Text)
+  | has_julian_dates(Text)  // The name is a real calendar's, but it isn't one of these four.
+  | not_a_date(Text)
 
 Problem is Shown {
   fn text(self) -> Text {
@@ -15,6 +18,11 @@ Problem is Shown {
       :out_of_range => "the year isn't between {-max_year} and {max_year}"
       :different_calendars(one, other) =>
         "a date in the {one} calendar can't be counted against one in the {other} calendar"
+      :unknown_calendar(name) =>
+        "the calendar '{name}' isn't 360_day, noleap, all_leap or proleptic_gregorian"
+      :has_julian_dates(name) =>
+        "the calendar '{name}' is Julian before October 1582, so it isn't proleptic_gregorian"
+      :not_a_date(text) => "'{text}' isn't a date like 1850-01-31"
     }
   }
 }
