@@ -10,6 +10,7 @@ part src/conversion
 import ./src/calendars { month_length }
 import ./src/dates { has_day_number }
 import ./src/problems
+import ./src/timestamps
 
 pub type Calendar = calendars.Calendar
 pub type Year = calendars.Year
@@ -17,4 +18,7 @@ pub type Month = calendars.Month
 pub type Day = calendars.Day
 pub type Date = dates.Date
 pub type Landing = dates.Landing
+pub type Timestamp = timestamps.Timestamp
+pub type Hour = timestamps.Hour
+pub type MinuteOrSecond = timestamps.MinuteOrSecond
 pub type Problem = problems.Problem

@@ -9,6 +9,8 @@ pub type Problem =
   | unknown_calendar(Text)
   | has_julian_dates(Text)  // The name is a real calendar's, but it isn't one of these four.
   | not_a_date(Text)
+  | not_a_timestamp(Text)
+  | fraction_of_a_second(Text)
 
 Problem is Shown {
   fn text(self) -> Text {
@@ -23,6 +25,8 @@ Problem is Shown {
       :has_julian_dates(name) =>
         "the calendar '{name}' is Julian before October 1582, so it isn't proleptic_gregorian"
       :not_a_date(text) => "'{text}' isn't a date like 1850-01-31"
+      :not_a_timestamp(text) => "'{text}' isn't a timestamp like 1850-01-31 12:00:00"
+      :fraction_of_a_second(text) => "'{text}' has a fraction of a second, which would be lost"
     }
   }
 }

@@ -1,4 +1,16 @@
-// Takes the text of dates apart. Nothing here knows about calendars.
+// Takes the text of dates and timestamps apart. Nothing here knows about calendars.
+
+const date_bytes = ascii_set("0123456789-")
+const time_bytes = ascii_set("0123456789:.")
+
+type SecondOfDay = Int where 0 <= it < 86_400
+
+pub data TimestampParts {
+  date: Str,
+  second_of_day: SecondOfDay = 0,
+  has_fraction: Bool = false,  // A fraction that's all zeros doesn't count.
+  seconds_ahead_of_utc: Int where -86_400 < it < 86_400 = 0,
+}
 
 // Splits YEAR-MONTH-DAY. The year stays as text, since it may have too many digits for an Int.
 pub fn read_label(text: Str) -> (Str, Int, Int)? {
@@ -6,6 +18,61 @@ pub fn read_label(text: Str) -> (Str, Int, Int)? {
   (year, month) = year_and_month.cut_last('-')
   if not is_digits(year.trim_prefix("-")) { return none }
   (year, try read_field(try month), try read_field(try day))
+}
+
+// Splits DATE [TIME] [ZONE], where a T or white space comes before the time.
+pub fn read_timestamp(text: Str) -> TimestampParts? {
+  (date, after_date) = split_after(text, date_bytes)
+  _ = try read_label(date)
+  if is_utc(after_date.trim_start()) { return TimestampParts { date } }
+
+  (time, zone) = split_after(after_date.strip_prefix("T") else after_date.trim_start(), time_bytes)
+  (clock, fraction) = time.cut('.')
+  if fraction is some(digits) and not (is_digits(digits) and clock.count(":") == 2) { return none }
+
+  TimestampParts {
+    date,
+    second_of_day: try read_clock(clock),
+    has_fraction: fraction is some(digits) and digits.bytes.any(digit => digit != '0'),
+    seconds_ahead_of_utc: try read_zone(zone.trim_start()),
+  }
+}
+
+// Reads HOUR[:MINUTE[:SECOND]].
+fn read_clock(text: Str) -> SecondOfDay? {
+  (hour, after_hour) = text.cut(':')
+  (minute, second) = (after_hour else "0").cut(':')
+  to_second_of_day(hour, minute, second else "0")
+}
+
+// Reads a name for UTC, or an offset such as -6, +05:30 or +0530.
+fn read_zone(text: Str) -> Int? {
+  if is_utc(text) { return 0 }
+  offset = text.strip_prefix("-") else text.trim_prefix("+")
+  (hour, minute) = offset.cut(':')
+  seconds = if offset.size == 4 and is_digits(offset) {
+    try to_second_of_day(offset.first_bytes(2), offset.last_bytes(2), "0")
+  } else {
+    try to_second_of_day(hour, minute else "0", "0")
+  }
+
+  // Some files write UTC as 0:00. Any other number with no sign could be a part of the time.
+  if text.starts_with("-") { return -seconds }
+  if text.starts_with("+") or seconds == 0 { seconds } else { none }
+}
+
+fn is_utc(zone: Str) -> Bool { zone is "" | "Z" | "UTC" | "GMT" }
+
+fn to_second_of_day(hour: Str, minute: Str, second: Str) -> SecondOfDay? {
+  (hours, minutes, seconds) = (try read_field(hour), try read_field(minute), try read_field(second))
+  if hours > 23 or minutes > 59 or seconds > 59 { return none }
+  3600 * hours + 60 * minutes + seconds
+}
+
+// Returns the bytes at the start that are in the set, and the rest.
+fn split_after(text: Str, set: AsciiSet) -> (Str, Str) {
+  end = text.skip(0, set)
+  (text[..end], text[end..])
 }
 
 // Reads a number of one or two digits.

@@ -1,0 +1,70 @@
+// A date with a time of day. Model output needs one, since a daily mean is stamped at noon.
+
+import ./calendars { Calendar }
+import ./dates { Date, has_day_number }
+import ./problems { Problem }
+import ./syntax
+
+pub type Hour = Int where 0 <= it <= 23
+pub type MinuteOrSecond = Int where 0 <= it <= 59
+
+const seconds_per_day = 86_400
+
+// The time is in UTC, with no leap seconds.
+pub data Timestamp {
+  date: Date,
+  hour: Hour = 0,
+  minute: MinuteOrSecond = 0,
+  second: MinuteOrSecond = 0,
+}
+
+// Prints as 1850-01-16 12:00:00.
+Timestamp is Shown {
+  fn text(self) -> Text {
+    "{@date} {@hour.zero_pad(2)}:{@minute.zero_pad(2)}:{@second.zero_pad(2)}"
+  }
+}
+
+// Reads a date, which may be followed by a time and a zone, as in "1850-01-16 12:00",
+// "1850-01-16T12:00:00Z" or "1992-10-8 15:15:42.0 -6:00". A time in another zone is moved to UTC.
+pub fn Timestamp.parse(calendar: Calendar, text: Str) -> Timestamp fails Problem {
+  claim if succeeds { result.date.calendar == calendar }
+
+  parts = syntax.read_timestamp(text.trim()) else fail :not_a_timestamp(text)
+  midnight = Timestamp { date: Date.parse(calendar, parts.date) }
+  if parts.has_fraction { fail :fraction_of_a_second(text) }
+  midnight.plus_seconds(parts.second_of_day - parts.seconds_ahead_of_utc)
+}
+
+pub fn Timestamp.plus_seconds(self, seconds: Int) -> Timestamp fails Problem {
+  claim succeeds == has_second_number(@date.calendar, second_number(self) + seconds)
+  claim if succeeds {
+    result.date.calendar == @date.calendar
+      and second_number(result) == second_number(self) + seconds
+  }
+
+  total = @second_of_day().checked_add(seconds) else fail :out_of_range
+  date = @date.plus_days(total.floor_div(seconds_per_day))
+  rest = total.floor_mod(seconds_per_day)
+  Timestamp { date, hour: rest / 3600, minute: rest % 3600 / 60, second: rest % 60 }
+}
+
+// The result is negative if the other timestamp is the earlier one.
+pub fn Timestamp.seconds_until(self, other: Timestamp) -> Int fails Problem {
+  claim succeeds == (@date.calendar == other.date.calendar)
+  claim if succeeds { result == second_number(other) - second_number(self) }
+
+  @date.days_until(other.date) * seconds_per_day + other.second_of_day() - @second_of_day()
+}
+
+fn Timestamp.second_of_day(self) -> Int { 3600 * @hour + 60 * @minute + @second }
+
+// The number of seconds since the start of year 0.
+pub spec fn second_number(time: Timestamp) -> Int {
+  ((time.date.day_number() * 24 + time.hour) * 60 + time.minute) * 60 + time.second
+}
+
+// Whether such a number falls within the range of Year.
+pub spec fn has_second_number(calendar: Calendar, seconds: Int) -> Bool {
+  has_day_number(calendar, seconds.floor_div(24 * 60 * 60))
+}
