@@ -11,6 +11,7 @@ import ./src/calendars { month_length }
 import ./src/dates { has_day_number }
 import ./src/problems
 import ./src/timestamps
+import ./src/units
 
 pub type Calendar = calendars.Calendar
 pub type Year = calendars.Year
@@ -21,4 +22,6 @@ pub type Landing = dates.Landing
 pub type Timestamp = timestamps.Timestamp
 pub type Hour = timestamps.Hour
 pub type MinuteOrSecond = timestamps.MinuteOrSecond
+pub type Unit = units.Unit
+pub type Units = units.Units
 pub type Problem = problems.Problem

@@ -1,6 +1,6 @@
 // The laws that relate several calls. This file is only here for its proofs.
 
-import ./modelcal { Calendar, Date, Keep }
+import ./modelcal { Calendar, Date, Keep, Timestamp, Units }
 import ./src/calendars { month_length }
 
 pub proof fn day_number_round_trips(date: Date) {
@@ -59,6 +59,16 @@ pub proof fn only_a_clamped_sum_cannot_be_undone(date: Date, months: Int) {
   claim if date.plus_months(months) returns landing {
     (landing is :exact(_)) == (landing.date().minus_months(months).date() == date)
   }
+}
+
+pub proof fn decoded_count_encodes_back(units: Units, count: Int) {
+  claim if units.decode(count) returns time { units.encode(time) == count }
+}
+
+pub proof fn encoded_timestamp_decodes_back(units: Units, time: Timestamp) {
+  claim if units.encode(time) returns count { units.decode(count) == time }
+
+  day_number_names_one_date(time.date)
 }
 
 // The harm that a conversion must never do is to change a date, or to merge two, without saying so.

@@ -1,6 +1,7 @@
 // The ways in which a call can fail.
 
 import ./calendars { Calendar, max_year }
+import ./units { Unit }
 
 pub type Problem =
   | no_such_date(Calendar, Int, Int, Int)  // The numbers are the year, the month and the day.
@@ -11,6 +12,9 @@ pub type Problem =
   | not_a_date(Text)
   | not_a_timestamp(Text)
   | fraction_of_a_second(Text)
+  | not_units(Text)
+  | unknown_unit(Text)
+  | not_a_whole_number(Unit)
 
 Problem is Shown {
   fn text(self) -> Text {
@@ -27,6 +31,9 @@ Problem is Shown {
       :not_a_date(text) => "'{text}' isn't a date like 1850-01-31"
       :not_a_timestamp(text) => "'{text}' isn't a timestamp like 1850-01-31 12:00:00"
       :fraction_of_a_second(text) => "'{text}' has a fraction of a second, which would be lost"
+      :not_units(text) => "'{text}' isn't units like 'days since 1850-01-01'"
+      :unknown_unit(name) => "the unit '{name}' isn't days, hours, minutes or seconds"
+      :not_a_whole_number(unit) => "the time isn't a whole number of {unit.name} from the epoch"
     }
   }
 }

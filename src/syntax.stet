@@ -1,5 +1,6 @@
-// Takes the text of dates and timestamps apart. Nothing here knows about calendars.
+// Takes the text of dates, timestamps and units apart. Nothing here knows about calendars.
 
+const word_bytes = ascii_set_where(byte => not byte.is_space())
 const date_bytes = ascii_set("0123456789-")
 const time_bytes = ascii_set("0123456789:.")
 
@@ -36,6 +37,14 @@ pub fn read_timestamp(text: Str) -> TimestampParts? {
     has_fraction: fraction is some(digits) and digits.bytes.any(digit => digit != '0'),
     seconds_ahead_of_utc: try read_zone(zone.trim_start()),
   }
+}
+
+// Splits UNIT since EPOCH.
+pub fn read_units(text: Str) -> (Str, Str)? {
+  (unit, after_unit) = split_after(text, word_bytes)
+  (since, epoch) = split_after(after_unit.trim_start(), word_bytes)
+  if not since.equals_no_case_ascii("since") or epoch.is_empty() { return none }
+  (unit, epoch.trim_start())
 }
 
 // Reads HOUR[:MINUTE[:SECOND]].

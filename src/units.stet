@@ -1,0 +1,80 @@
+// The units of a time axis, such as "days since 1850-01-01", which turn its numbers into timestamps
+// and back.
+
+import ./calendars { Calendar }
+import ./problems { Problem }
+import ./syntax
+import ./timestamps { Timestamp, has_second_number, second_number }
+
+// Months and years are left out, since readers disagree about how long they are.
+pub type Unit = days | hours | minutes | seconds
+
+pub data Units { unit: Unit, epoch: Timestamp }
+
+// Prints as "days since 1850-01-01", with the epoch's time unless that's midnight.
+Units is Shown {
+  fn text(self) -> Text {
+    is_midnight = @epoch == Timestamp { date: @epoch.date }
+    if is_midnight { "{@unit.name} since {@epoch.date}" } else { "{@unit.name} since {@epoch}" }
+  }
+}
+
+// Reads "UNIT since EPOCH". The epoch is anything that `Timestamp.parse` reads.
+pub fn Units.parse(calendar: Calendar, text: Str) -> Units fails Problem {
+  claim if succeeds { result.epoch.date.calendar == calendar }
+
+  (unit, epoch) = syntax.read_units(text.trim()) else fail :not_units(text)
+  Units { unit: parse_unit(unit), epoch: Timestamp.parse(calendar, epoch) }
+}
+
+fn parse_unit(name: Str) -> Unit fails Problem {
+  match name.lower_ascii() {
+    "days" | "day" | "d" => :days
+    "hours" | "hour" | "hrs" | "hr" | "h" => :hours
+    "minutes" | "minute" | "mins" | "min" => :minutes
+    "seconds" | "second" | "secs" | "sec" | "s" => :seconds
+    else => fail :unknown_unit(name)
+  }
+}
+
+table seconds_in(unit: Unit) -> Int {
+  :days    => 86_400
+  :hours   => 3600
+  :minutes => 60
+  :seconds => 1
+}
+
+// Returns the timestamp that's this many units after the epoch.
+pub fn Units.decode(self, count: Int) -> Timestamp fails Problem {
+  spec target = second_number(@epoch) + count * unit_length(@unit)
+
+  claim succeeds == has_second_number(@epoch.date.calendar, target)
+  claim if succeeds {
+    result.date.calendar == @epoch.date.calendar and second_number(result) == target
+  }
+
+  @epoch.plus_seconds(count.checked_mul(seconds_in(@unit)) else fail :out_of_range)
+}
+
+// Returns the number of units from the epoch to a timestamp. It fails unless that's a whole number.
+pub fn Units.encode(self, time: Timestamp) -> Int fails Problem {
+  spec elapsed = second_number(time) - second_number(@epoch)
+
+  claim succeeds
+    == (time.date.calendar == @epoch.date.calendar and elapsed % unit_length(@unit) == 0)
+  claim if succeeds { result * unit_length(@unit) == elapsed }
+
+  seconds = @epoch.seconds_until(time)
+  if seconds % seconds_in(@unit) != 0 { fail :not_a_whole_number(@unit) }
+  seconds / seconds_in(@unit)
+}
+
+// A unit's length in seconds, for the claims.
+pub spec fn unit_length(unit: Unit) -> Int {
+  match unit {
+    :days => 24 * 60 * 60
+    :hours => 60 * 60
+    :minutes => 60
+    :seconds => 1
+  }
+}

@@ -1,0 +1,52 @@
+import ./dates { Date }
+
+test "the same count is a different date in each calendar" {
+  text = "days since 1850-01-01"
+  expect "{Units.parse(:day_360, text).decode(59).date}" == "1850-02-30"
+  expect "{Units.parse(:no_leap, text).decode(59).date}" == "1850-03-01"
+  expect "{Units.parse(:all_leap, text).decode(59).date}" == "1850-02-29"
+  expect "{Units.parse(:proleptic_gregorian, text).decode(-1).date}" == "1849-12-31"
+}
+
+test "units from real files are read" {
+  (text, count, expected) = each(
+    ("days since 0001-01-01 00:00:00", 730_119, "2000-01-01 00:00:00"),
+    ("hours since 1900-01-01 00:00:0.0", 1_051_902, "2020-01-01 06:00:00"),
+    ("minutes since 1980-01-01 00:30:00", -60, "1979-12-31 23:30:00"),
+    ("seconds since 1970-01-01T00:00:00Z", 1_000_000_000, "2001-09-09 01:46:40"),
+    (" Day\tSINCE  1850-1-1 12:00 ", 1, "1850-01-02 12:00:00"),
+  )
+  units = Units.parse(:proleptic_gregorian, text)
+  expect "{units.decode(count)}" == expected
+  expect units.encode(units.decode(count)) == count
+}
+
+test "the text of units reads back" (units: Units) {
+  expect Units.parse(units.epoch.date.calendar, "{units}") == units
+}
+
+expect "{Units.parse(:no_leap, "d since 1850-1-1 0:0:0")}" == "days since 1850-01-01"
+expect "{Units.parse(:no_leap, "h since 1850-1-1 6")}" == "hours since 1850-01-01 06:00:00"
+
+test "other units are refused" {
+  text = each("", "days", "days since", "days before 1850-01-01", "since 1850-01-01")
+  expect Units.parse(:no_leap, text) fails :not_units(_)
+  expect Units.parse(:day_360, "months since 1850-01-01") fails :unknown_unit("months")
+  expect Units.parse(:no_leap, "days since Tuesday") fails :not_a_timestamp("Tuesday")
+  expect Units.parse(:no_leap, "days since 2000-02-29") fails :no_such_date(..)
+}
+
+test "encoding drops no part of a unit, and crosses no calendars" {
+  units = Units.parse(:no_leap, "days since 1850-01-01")
+  expect units.encode(Timestamp.parse(:no_leap, "1849-12-31 12:00")) fails :not_a_whole_number(
+    :days
+  )
+  expect units.encode(Timestamp {
+    date: Date.new(:day_360, 1850, 1, 1),
+  }) fails :different_calendars(..)
+}
+
+test "a huge count is refused, and doesn't overflow" {
+  units = Units { unit: each(Unit.all), epoch: Timestamp.parse(:no_leap, "1850-01-01 12:00") }
+  expect units.decode(each(Int.min_value(), Int.max_value())) fails :out_of_range
+}
