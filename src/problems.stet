@@ -15,6 +15,7 @@ pub type Problem =
   | not_units(Text)
   | unknown_unit(Text)
   | not_a_whole_number(Unit)
+  | not_finite
 
 Problem is Shown {
   fn text(self) -> Text {
@@ -34,6 +35,7 @@ Problem is Shown {
       :not_units(text) => "'{text}' isn't units like 'days since 1850-01-01'"
       :unknown_unit(name) => "the unit '{name}' isn't days, hours, minutes or seconds"
       :not_a_whole_number(unit) => "the time isn't a whole number of {unit.name} from the epoch"
+      :not_finite => "the count isn't a finite number"
     }
   }
 }

@@ -69,6 +69,28 @@ pub fn Units.encode(self, time: Timestamp) -> Int fails Problem {
   seconds / seconds_in(@unit)
 }
 
+// Decodes a count that's stored as a float, such as 15.5 days. It rounds to the nearest second,
+// since a float can't hold most times exactly, and half a second rounds away from the epoch.
+pub fn Units.decode_rounded(self, count: F64) -> Timestamp fails Problem {
+  claim if succeeds { result.date.calendar == @epoch.date.calendar }
+
+  if not count.is_finite() { fail :not_finite }
+
+  // Only the fraction is multiplied as a float, so a large count loses no precision.
+  whole = count.to_int() else fail :out_of_range
+  fraction = ((count - count.trunc()) * F64(seconds_in(@unit))).round().to_int() else never
+  seconds = whole.checked_mul(seconds_in(@unit))?.checked_add(fraction)
+  @epoch.plus_seconds(seconds else fail :out_of_range)
+}
+
+// Returns the number of units from the epoch to a timestamp, as a float. Within 100 million years
+// of the epoch, `decode_rounded` gives back the same second.
+pub fn Units.encode_rounded(self, time: Timestamp) -> F64 fails Problem {
+  claim succeeds == (time.date.calendar == @epoch.date.calendar)
+
+  F64(@epoch.seconds_until(time)) / F64(seconds_in(@unit))
+}
+
 // A unit's length in seconds, for the claims.
 pub spec fn unit_length(unit: Unit) -> Int {
   match unit {

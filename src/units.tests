@@ -50,3 +50,45 @@ test "a huge count is refused, and doesn't overflow" {
   units = Units { unit: each(Unit.all), epoch: Timestamp.parse(:no_leap, "1850-01-01 12:00") }
   expect units.decode(each(Int.min_value(), Int.max_value())) fails :out_of_range
 }
+
+test "a float is rounded to the nearest second" {
+  (count, expected) = each(
+    (15.5, "1850-01-16 12:00:00"),
+    (-0.25, "1849-12-31 18:00:00"),
+    (0.041666666, "1850-01-01 01:00:00"),
+    (58.9999999, "1850-03-01 00:00:00"),
+    (60_209.5, "2014-12-16 12:00:00"),
+  )
+  expect "{Units.parse(:no_leap, "days since 1850-01-01").decode_rounded(count)}" == expected
+}
+
+test "half a second rounds away from the epoch" {
+  units = Units.parse(:no_leap, "seconds since 1850-01-01")
+  expect units.decode_rounded(2.5) == units.decode(3)
+  expect units.decode_rounded(-2.5) == units.decode(-3)
+}
+
+test "a whole float is decoded exactly, however far from the epoch" {
+  units = Units.parse(:no_leap, "days since 1850-01-01")
+  expect units.decode_rounded(30_000_000_000_001.0) == units.decode(30_000_000_000_001)
+}
+
+test "a file's marker for a missing value isn't taken for a time" {
+  units = Units { unit: each(Unit.all), epoch: Timestamp.parse(:no_leap, "1850-01-01") }
+  expect units.decode_rounded(each(0.0 / 0.0, F64.infinity(), -F64.infinity())) fails :not_finite
+  expect units.decode_rounded(each(9.969209968386869e36, 1e20, -9e18)) fails :out_of_range
+}
+
+const hundred_million_years = 100_000_000 * 366 * 86_400
+
+type Elapsed = Int where -hundred_million_years <= it <= hundred_million_years
+
+test "a timestamp survives being stored as a float" (
+  calendar: Calendar,
+  unit: Unit,
+  seconds: Elapsed,
+) {
+  units = Units { unit, epoch: Timestamp.parse(calendar, "1850-01-01 06:30:15") }
+  time = units.epoch.plus_seconds(seconds)
+  expect units.decode_rounded(units.encode_rounded(time)) == time
+}
