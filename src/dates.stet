@@ -56,11 +56,15 @@ pub fn Date.label(self) -> (Int, Int, Int) { (@year, @month, @day) }
 // January 1 is day 1.
 pub fn Date.day_of_year(self) -> Int {
   claim 1 <= result <= @calendar.days_in_year(@year)
+  claim (result == 1) == (@month == 1 and @day == 1)
+  claim (result == @calendar.days_in_year(@year))
+    == (@month == 12 and @day == month_length(@calendar, @year, 12))
 
   @calendar.days_before_month(@year, @month) + @day
 }
 
-// The number of days since 0000-01-01 in the date's own calendar.
+// The number of days since 0000-01-01 in the date's own calendar. The laws in proved.stet show
+// that it's the right one.
 pub fn Date.day_number(self) -> Int {
   claim has_day_number(@calendar, result)
 
