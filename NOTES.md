@@ -19,3 +19,18 @@
 6. My dates never change calendar, or get counted against another calendar's, unless I call the
    marked conversion. That tells me of every date that it shifted.
 7. A date or a time value that I write out reads back as the same one.
+
+## Other rules
+- A day number counts from 0000-01-01 in the date's own calendar.
+- `==` is false for dates of different calendars, even if their labels match.
+- Names of calendars and units may be in either case, and white space around any text is ignored.
+- A short year is read as it's written, so `50-1-1` is in year 50.
+- The units are days, hours, minutes and seconds, or their usual short forms. `months since` and
+  `years since` are refused, since readers disagree about their lengths.
+- Times are in whole seconds of UTC. A zone's offset is taken off as the text is read. Text with a
+  fraction of a second other than zero, with a leap second or with 24:00 is refused.
+- `encode` fails if the time isn't a whole number of units from the epoch.
+- `decode_rounded` rounds half a second away from the epoch. A time survives being stored as a float
+  within 100 million years of the epoch.
+- Keeping the day count fails if the epoch isn't in the dates' calendar, or if the new calendar lacks
+  its label. If one date can't be converted, the whole call fails.

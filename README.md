@@ -1,4 +1,88 @@
 # modelcal
 
-Date arithmetic in the calendars of climate models: 360-day, no-leap, all-leap and proleptic
-Gregorian.
+Date arithmetic in the calendars of climate models, as a Stet package. It reads time units such as
+`days since 1850-01-01`, adds and subtracts days and months, counts the days between dates and
+prints the results. Moving dates to another calendar drops or invents days, so that has one marked
+function of its own, which reports every date that it shifted.
+
+| Calendar | Names in a file | Days in a year |
+|-|-|-|
+| `:day_360` | `360_day` | 360, with 30 in every month |
+| `:no_leap` | `noleap`, `no_leap`, `365_day` | 365 |
+| `:all_leap` | `all_leap`, `366_day` | 366 |
+| `:proleptic_gregorian` | `proleptic_gregorian` | 365 or 366, by the Gregorian rule in every year |
+
+## Using it
+Add it to your project with `stet add DIR climate/modelcal`, where DIR is this folder.
+
+```stet
+import climate/modelcal { Calendar, Date, Units }
+
+fn main() {
+  units = Units.parse(Calendar.parse("360_day"), "days since 1850-01-01")
+  date = units.decode(59).date
+  Console.print("{date}")  // 1850-02-30
+  Console.print("{date.plus_days(1)}")  // 1850-03-01
+  Console.print("{date.days_until(Date.parse(:day_360, "1851-02-30"))}")  // 360
+  Console.print("{units.decode_rounded(15.5)}")  // 1850-01-16 12:00:00
+
+  match Date.parse(:no_leap, "2000-01-31").plus_months(1) {
+    :exact(landed) => Console.print("{landed}")
+    :clamped(landed) => Console.print("clamped to {landed}")  // clamped to 2000-02-28
+  }
+
+  converted = modelcal.convert_lossy([date], :no_leap, :label)
+  for shift in converted.shifts {
+    Console.print("{shift.before} became {shift.after}")  // 1850-02-30 became 1850-02-28
+  }
+}
+```
+
+demo/main.stet is a longer example, which `stet run demo/main.stet` builds and runs.
+
+| Type | Calls |
+|-|-|
+| `Calendar` | `parse`, `days_in_year`, `days_in_month` |
+| `Date` | `new`, `parse`, `label`, `day_of_year`, `day_number`, `from_day_number`, `plus_days`, `minus_days`, `plus_months`, `minus_months`, `days_until` |
+| `Timestamp`, a date with a time of day | `parse`, `plus_seconds`, `seconds_until` |
+| `Units` | `parse`, `decode` and `encode` for whole counts, and `decode_rounded` and `encode_rounded` for floats, to the nearest second |
+
+Each of these prints as text that its `parse` reads. A call that can't give a right answer fails
+with a `Problem`, as when a date doesn't exist or two dates are in different calendars. Dates have
+no `<`, so compare them with `days_until`, or sort one calendar's by `day_number`. Years run from
+-99,999,999,999 to 99,999,999,999, and there is a year 0.
+
+## Converting between calendars
+`convert_lossy(dates, to, keep)` returns a date for each one that it's given, and a `Shift` for each
+whose year, month or day changed.
+
+- `:label` keeps the year, the month and the day. A day that the new calendar lacks moves to its
+  month's last day, so two dates may become the same. A day that only the new calendar has is left
+  as a gap, which shifts no date.
+- `:day_count(epoch)` keeps the number of days since a date, such as `units.epoch.date`. A daily
+  series stays daily, but its dates drift through the seasons.
+
+It's a `restricted` function, so a function's `uses` list has to name it, and a program can ban it
+with `nobody may use climate/modelcal.convert_lossy` in its limits.
+
+## What's proved
+These hold in all four calendars, for every date in the range of years.
+
+- A date exists in its calendar, and its day of the year is between 1 and that year's length.
+- Turning a date into a day count and back gives the same date.
+- A later date has a larger day count, and the next day's is larger by exactly one.
+- Adding n days and then subtracting n days gives the original date. Adding the days between two
+  dates to the first gives the second. Counting between two calendars is refused.
+- Adding months lands in the right month. It keeps the day, or else gives the month's last day and
+  says that it clamped.
+- Adding days, months or seconds fails only if the answer is outside the range of years.
+- A whole count decodes to exactly that many units after the epoch, and encodes back to itself.
+- A conversion keeps the label or the day count as described above, and never makes two dates of
+  one calendar change places. It reports exactly the dates that shifted.
+- Nothing in the package panics or overflows.
+
+Reading and printing text, and the rounding of floats, are only tested. The tests include reading
+back what was printed, and a comparison of Gregorian dates with the standard library's.
+
+The month that you pass to `days_in_month`, and the time of day in a `Timestamp` that you build
+yourself, are checked at run time, and your code panics if they're out of range.
