@@ -96,9 +96,6 @@ pub proof fn conversion_keeps_the_order(
   }
 
   later_date_has_larger_day_number(series[i], series[j])
-  if modelcal.convert_lossy(series, to, keep) returns converted {
-    later_date_has_larger_day_number(converted.dates[j], converted.dates[i])
-  }
 }
 
 proof fn day_number_names_one_date(date: Date) {

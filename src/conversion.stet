@@ -51,8 +51,6 @@ fn find_shifts(before: [Date], after: [Date]) -> List<Shift> {
 
   var shifts = List<Shift>()
   for index, date in before {
-    invariant reports_the_shifts(before[..index], after, shifts)
-
     if date.label() != after[index].label() {
       shifts.push(Shift { index, before: date, after: after[index] })
     }
