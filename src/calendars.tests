@@ -24,6 +24,31 @@ test "a calendar's name reads back" {
   expect Calendar.parse("{calendar}") == calendar
 }
 
+test "a calendar prints its name in the CF conventions" {
+  expect Calendar.all.map(calendar => "{calendar}")
+    == ["360_day", "noleap", "all_leap", "proleptic_gregorian"]
+}
+
+test "each name of a calendar is read, in either case and with white space around it" {
+  (name, expected) = each(
+    ("360_day", Calendar.day_360),
+    ("noleap", Calendar.no_leap),
+    ("no_leap", Calendar.no_leap),
+    ("365_day", Calendar.no_leap),
+    ("all_leap", Calendar.all_leap),
+    ("366_day", Calendar.all_leap),
+    ("proleptic_gregorian", Calendar.proleptic_gregorian),
+  )
+  expect Calendar.parse(name) == expected
+  expect Calendar.parse("\t{name.upper_ascii()} \r\n") == expected
+}
+
+test "a name that's only close to a calendar's isn't guessed at" {
+  name =
+    each("none", "leap", "365", "364_day", "360_days", "no leap", "proleptic", "proleptic_julian")
+  expect Calendar.parse(name) fails :unknown_calendar(_)
+}
+
 expect Calendar.parse("365_day") == :no_leap
 expect Calendar.parse("366_day") == :all_leap
 expect Calendar.parse(" NOLEAP ") == :no_leap

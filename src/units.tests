@@ -21,6 +21,23 @@ test "units from real files are read" {
   expect units.encode(units.decode(count)) == count
 }
 
+test "each name of a unit is read, in either case" {
+  (names, expected) = each(
+    ("days day d", "1850-01-02 00:00:00"),
+    ("hours hour hrs hr h", "1850-01-01 01:00:00"),
+    ("minutes minute mins min", "1850-01-01 00:01:00"),
+    ("seconds second secs sec s", "1850-01-01 00:00:01"),
+  )
+  for name in "{names} {names.upper_ascii()}".words() {
+    expect "{Units.parse(:no_leap, "{name} since 1850-01-01").decode(1)}" == expected
+  }
+}
+
+test "a unit of another length isn't taken for one that starts like it" {
+  name = each("m", "ms", "mon", "months", "milliseconds", "decades", "ds", "weeks", "yr", "years")
+  expect Units.parse(:no_leap, "{name} since 1850-01-01") fails :unknown_unit(_)
+}
+
 test "the text of units reads back" (units: Units) {
   expect Units.parse(units.epoch.date.calendar, "{units}") == units
 }
