@@ -29,6 +29,79 @@ test "a zone's offset is taken off in the timestamp's own calendar" {
   expect reprinted("1850-01-01 00:00 -00:30") == "1850-01-01 00:30:00"
 }
 
+test "every way to write a time gives that hour, minute and second" (time: Timestamp) {
+  width = each(1, 2)
+  hour = time.hour.zero_pad(width)
+  minute = time.minute.zero_pad(width)
+  second = time.second.zero_pad(width)
+  (clock, expected) = each(
+    (hour, Timestamp { ..time, minute: 0, second: 0 }),
+    ("{hour}:{minute}", Timestamp { ..time, second: 0 }),
+    ("{hour}:{minute}:{second}", time),
+    ("{hour}:{minute}:{second}.000", time),
+  )
+  for separator in ["T", " ", "\t "] {
+    for zone in ["", "Z", " Z", " UTC", " GMT", "+00", " -0000", " 0:00"] {
+      expect Timestamp.parse(time.date.calendar, "\n{time.date}{separator}{clock}{zone} ")
+        == expected
+    }
+  }
+}
+
+test "every offset is taken off, however it's written" {
+  noon = Timestamp { date: Date.new(:day_360, 1850, 1, 1), hour: 12 }
+  (sign, direction) = each(("+", 1), (" +", 1), ("-", -1), (" -", -1))
+  for hours in 0..24 {
+    for minutes in 0..60 {
+      var offsets: List<Text> = [
+        "{hours}:{minutes}",
+        "{hours.zero_pad(2)}:{minutes.zero_pad(2)}",
+        "{hours.zero_pad(2)}{minutes.zero_pad(2)}",
+      ]
+      if minutes == 0 { offsets.append(["{hours}", hours.zero_pad(2)]) }
+      for offset in offsets {
+        time = Timestamp.parse(:day_360, "{noon}{sign}{offset}")
+        expect time.seconds_until(noon) == direction * (hours * 60 + minutes) * 60
+      }
+    }
+  }
+}
+
+test "an offset that can't be read isn't taken for UTC" {
+  zone = each(
+    "+",
+    "-",
+    "+1:",
+    "+:30",
+    "+530",
+    "+05300",
+    "+0560",
+    "+2400",
+    "+5:60",
+    "+5:30:00",
+    "+5.5",
+    "0530",
+    "5:30",
+    "0:01",
+    "+1Z",
+    "Z+1",
+    "ZZ",
+  )
+  expect reprinted("1850-01-01 12:00:00 {zone}") fails :not_a_timestamp(_)
+}
+
+test "a fraction is refused wherever it has a digit other than zero" {
+  zeros_before = "0".repeat(each(0, 1, 2, 8, 30))
+  zeros_after = "0".repeat(each(0, 1, 30))
+  expect reprinted("1850-01-01 12:00:00.{zeros_before}0{zeros_after}") == "1850-01-01 12:00:00"
+  for digit in 1..=9 {
+    for zone in ["", "Z", " -6:00"] {
+      text = "1850-01-01 12:00:00.{zeros_before}{digit}{zeros_after}{zone}"
+      expect reprinted(text) fails :fraction_of_a_second(_)
+    }
+  }
+}
+
 test "a time that can't be read isn't taken for midnight" {
   time = each(
     "T",
