@@ -1,0 +1,55 @@
+// Each problem comes from a real call, so these also check what the call puts in it.
+import ./dates { Date }
+import ./timestamps { Timestamp }
+import ./units { Units }
+
+fn message_of<T>(call: fn() -> T fails Problem) -> Text {
+  _ = call() catch problem { return "{problem}" }
+  "no problem"
+}
+
+test "a date that doesn't exist is named with its day, month and year in their places" {
+  expect message_of(() => Date.parse(:no_leap, "1850-02-30"))
+    == "the noleap calendar has no day 30 in month 2 of year 1850"
+  expect message_of(() => Date.new(:day_360, -7, 13, 1))
+    == "the 360_day calendar has no day 1 in month 13 of year -7"
+}
+
+test "a year that's out of range is told the range" {
+  expect message_of(() => Date.new(:no_leap, 100_000_000_000, 1, 1))
+    == "the year isn't between -99999999999 and 99999999999"
+}
+
+test "two calendars are named in the order of their dates" {
+  start = Date.new(:all_leap, 1850, 1, 1)
+  end = Date.new(:day_360, 1850, 1, 1)
+  expect message_of(() => start.days_until(end))
+    == "a date in the all_leap calendar can't be counted against one in the 360_day calendar"
+}
+
+test "a calendar that's refused is quoted as it was written" {
+  expect message_of(() => Calendar.parse("Lunar"))
+    == "the calendar 'Lunar' isn't 360_day, noleap, all_leap or proleptic_gregorian"
+  expect message_of(() => Calendar.parse("Standard"))
+    == "the calendar 'Standard' is Julian before October 1582, so it isn't proleptic_gregorian"
+}
+
+test "text that can't be read is quoted" {
+  expect message_of(() => Date.parse(:no_leap, "31/01/1850"))
+    == "'31/01/1850' isn't a date like 1850-01-31"
+  expect message_of(() => Timestamp.parse(:no_leap, "1850-01-31 noon"))
+    == "'1850-01-31 noon' isn't a timestamp like 1850-01-31 12:00:00"
+  expect message_of(() => Timestamp.parse(:no_leap, "1850-01-31 12:00:00.05"))
+    == "'1850-01-31 12:00:00.05' has a fraction of a second, which would be lost"
+  expect message_of(() => Units.parse(:no_leap, "days after 1850-01-01"))
+    == "'days after 1850-01-01' isn't units like 'days since 1850-01-01'"
+  expect message_of(() => Units.parse(:no_leap, "Months since 1850-01-01"))
+    == "the unit 'Months' isn't days, hours, minutes or seconds"
+}
+
+test "a count that can't be written or read says why" {
+  units = Units.parse(:no_leap, "hours since 1850-01-01")
+  expect message_of(() => units.encode(units.epoch.plus_seconds(60)))
+    == "the time isn't a whole number of hours from the epoch"
+  expect message_of(() => units.decode_rounded(F64.infinity())) == "the count isn't a finite number"
+}
