@@ -71,6 +71,12 @@ pub proof fn encoded_timestamp_decodes_back(units: Units, time: Timestamp) {
   day_number_names_one_date(time.date)
 }
 
+pub proof fn calendar_text_reads_back(calendar: Calendar) {
+  claim Calendar.parse("{calendar}") == calendar
+}
+
+pub proof fn date_text_reads_back(date: Date) { claim Date.parse(date.calendar, "{date}") == date }
+
 // The harm that a conversion must never do is to change a date, or to merge two, without saying so.
 pub proof fn merged_dates_are_reported(series: [Date], to: Calendar, keep: Keep, i: Size, j: Size) {
   require i < j < series.size, series[i].calendar == series[j].calendar, series[i] != series[j]
