@@ -2,6 +2,7 @@
 
 import ./modelcal { Calendar, Date, Keep, Timestamp, Units }
 import ./src/calendars { month_length }
+import ./src/syntax
 
 pub proof fn day_number_round_trips(date: Date) {
   claim Date.from_day_number(date.calendar, date.day_number()) == date
@@ -76,6 +77,42 @@ pub proof fn calendar_text_reads_back(calendar: Calendar) {
 }
 
 pub proof fn date_text_reads_back(date: Date) { claim Date.parse(date.calendar, "{date}") == date }
+
+pub proof fn timestamp_text_reads_back(time: Timestamp) {
+  claim Timestamp.parse(time.date.calendar, "{time}") == time
+
+  date = "{time.date}"
+  text = "{time}"
+  clock = text.bytes[text.size - 8..]
+  prove text.size == date.size + 9
+  prove text.bytes[..text.size - 9] == date
+  prove syntax.is_plain_date(date)
+  prove clock[..2] == time.hour.zero_pad(2)
+  prove clock[3..5] == time.minute.zero_pad(2)
+  prove clock[6..] == time.second.zero_pad(2)
+  number_reads_back(time.hour, 2)
+  number_reads_back(time.minute, 2)
+  number_reads_back(time.second, 2)
+  prove syntax.is_plain_clock(clock)
+  prove syntax.clock_seconds(clock) == 3600 * time.hour + 60 * time.minute + time.second
+  prove syntax.is_plain_timestamp(text)
+  prove text.trim() == text
+  prove date.trim() == date
+  date_text_reads_back(time.date)
+  prove syntax.read_label(date) is not none
+  day_number_names_one_date(time.date)
+}
+
+pub proof fn date_reads_as_its_midnight(date: Date) {
+  claim Timestamp.parse(date.calendar, "{date}") == Timestamp { date }
+
+  text = "{date}"
+  prove syntax.is_plain_date(text)
+  prove text.trim() == text
+  date_text_reads_back(date)
+  prove syntax.read_label(text) is not none
+  day_number_names_one_date(date)
+}
 
 // The harm that a conversion must never do is to change a date, or to merge two, without saying so.
 pub proof fn merged_dates_are_reported(series: [Date], to: Calendar, keep: Keep, i: Size, j: Size) {

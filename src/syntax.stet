@@ -23,6 +23,16 @@ pub fn read_label(text: Str) -> (Str, Int, Int)? {
 
 // Splits DATE [TIME] [ZONE], where a T or white space comes before the time.
 pub fn read_timestamp(text: Str) -> TimestampParts? {
+  claim if is_plain_date(text) and read_label(text) is not none {
+    result is some(parts) and parts.date == text and is_in_utc_at(parts, 0)
+  }
+
+  claim if is_plain_timestamp(text) and read_label(text[..text.size - 9]) is not none {
+    result is some(parts)
+      and parts.date == text[..text.size - 9]
+      and is_in_utc_at(parts, clock_seconds(text.bytes[text.size - 8..]))
+  }
+
   (date, after_date) = split_after(text, date_bytes)
   _ = try read_label(date)
   if is_utc(after_date.trim_start()) { return TimestampParts { date } }
@@ -49,6 +59,8 @@ pub fn read_units(text: Str) -> (Str, Str)? {
 
 // Reads HOUR[:MINUTE[:SECOND]].
 fn read_clock(text: Str) -> SecondOfDay? {
+  claim if is_plain_clock(text) { result == clock_seconds(text) }
+
   (hour, after_hour) = text.cut(':')
   (minute, second) = (after_hour else "0").cut(':')
   to_second_of_day(hour, minute, second else "0")
@@ -91,4 +103,46 @@ fn read_field(text: Str) -> Int? {
 
 fn is_digits(text: Str) -> Bool {
   not text.is_empty() and text.bytes.all(byte => byte.is_digit())
+}
+
+// The claims above are about the plain forms, which are the ones that the package prints.
+
+// Whether text has only the bytes that a date is written with.
+pub spec fn is_plain_date(text: [u8]) -> Bool {
+  every byte in text { '0' <= byte <= '9' or byte == '-' }
+}
+
+// Whether text is such a date, a space and HH:MM:SS.
+pub spec fn is_plain_timestamp(text: [u8]) -> Bool {
+  text.size > 9
+    and is_plain_date(text[..text.size - 9])
+    and text[text.size - 9] == ' '
+    and is_plain_clock(text[text.size - 8..])
+}
+
+pub spec fn is_plain_clock(text: [u8]) -> Bool {
+  text.size == 8
+    and text[2] == ':'
+    and text[5] == ':'
+    and is_number_below(text[..2], 24)
+    and is_number_below(text[3..5], 60)
+    and is_number_below(text[6..], 60)
+}
+
+pub spec fn is_number_below(digits: [u8], limit: Int) -> Bool {
+  (every digit in digits { '0' <= digit <= '9' }) and value_of_digits(digits, 10) < limit
+}
+
+// The second of the day that HH:MM:SS stands for.
+pub spec fn clock_seconds(text: [u8]) -> Int {
+  require text.size == 8
+
+  minutes = value_of_digits(text[..2], 10) * 60 + value_of_digits(text[3..5], 10)
+  minutes * 60 + value_of_digits(text[6..], 10)
+}
+
+pub spec fn is_in_utc_at(parts: TimestampParts, second_of_day: Int) -> Bool {
+  parts.second_of_day == second_of_day
+    and not parts.has_fraction
+    and parts.seconds_ahead_of_utc == 0
 }
