@@ -114,6 +114,28 @@ pub proof fn date_reads_as_its_midnight(date: Date) {
   day_number_names_one_date(date)
 }
 
+pub proof fn units_text_reads_back(units: Units) {
+  claim Units.parse(units.epoch.date.calendar, "{units}") == units
+
+  text = "{units}"
+  name = units.unit.name
+  epoch = if units.epoch == Timestamp { date: units.epoch.date } {
+    "{units.epoch.date}"
+  } else {
+    "{units.epoch}"
+  }
+
+  prove text == name.bytes + " since " + epoch.bytes
+  prove epoch.size > 0 and not epoch[0].is_space() and not epoch[epoch.size - 1].is_space()
+  prove syntax.is_plain_units(text, name.size)
+  prove text.trim() == text
+  prove syntax.read_units(text) is some((unit, rest)) and unit == name and rest == epoch
+  prove name.lower_ascii() == name
+  timestamp_text_reads_back(units.epoch)
+  date_reads_as_its_midnight(units.epoch.date)
+  prove Timestamp.parse(units.epoch.date.calendar, epoch) == units.epoch
+}
+
 // The harm that a conversion must never do is to change a date, or to merge two, without saying so.
 pub proof fn merged_dates_are_reported(series: [Date], to: Calendar, keep: Keep, i: Size, j: Size) {
   require i < j < series.size, series[i].calendar == series[j].calendar, series[i] != series[j]

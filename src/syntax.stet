@@ -51,6 +51,14 @@ pub fn read_timestamp(text: Str) -> TimestampParts? {
 
 // Splits UNIT since EPOCH.
 pub fn read_units(text: Str) -> (Str, Str)? {
+  claim every unit_size in 1..text.size {
+    if is_plain_units(text, unit_size) {
+      result is some((unit, epoch))
+        and unit == text.bytes[..unit_size]
+        and epoch == text.bytes[unit_size + 7..]
+    }
+  }
+
   (unit, after_unit) = split_after(text, word_bytes)
   (since, epoch) = split_after(after_unit.trim_start(), word_bytes)
   if not since.equals_no_case_ascii("since") or epoch.is_empty() { return none }
@@ -118,6 +126,14 @@ pub spec fn is_plain_timestamp(text: [u8]) -> Bool {
     and is_plain_date(text[..text.size - 9])
     and text[text.size - 9] == ' '
     and is_plain_clock(text[text.size - 8..])
+}
+
+// Whether text is a lowercase word of this size, " since " and an epoch.
+pub spec fn is_plain_units(text: [u8], unit_size: Int) -> Bool {
+  0 < unit_size < text.size - 7
+    and (every letter in text[..unit_size] { 'a' <= letter <= 'z' })
+    and text[unit_size..unit_size + 7] == " since "
+    and not text[unit_size + 7].is_space()
 }
 
 pub spec fn is_plain_clock(text: [u8]) -> Bool {
