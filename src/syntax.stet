@@ -33,6 +33,8 @@ pub fn read_timestamp(text: Str) -> TimestampParts? {
       and is_in_utc_at(parts, clock_seconds(text.bytes[text.size - 8..]))
   }
 
+  claim if result is some(parts) and has_nonzero_fraction(text) { parts.has_fraction }
+
   (date, after_date) = split_after(text, date_bytes)
   _ = try read_label(date)
   if is_utc(after_date.trim_start()) { return TimestampParts { date } }
@@ -76,6 +78,10 @@ fn read_clock(text: Str) -> SecondOfDay? {
 
 // Reads a name for UTC, or an offset such as -6, +05:30 or +0530.
 fn read_zone(text: Str) -> Int? {
+  claim if result is not none {
+    every byte in text.bytes { byte != '.' }
+  }
+
   if is_utc(text) { return 0 }
   offset = text.strip_prefix("-") else text.trim_prefix("+")
   (hour, minute) = offset.cut(':')
@@ -113,7 +119,16 @@ fn is_digits(text: Str) -> Bool {
   not text.is_empty() and text.bytes.all(byte => byte.is_digit())
 }
 
-// The claims above are about the plain forms, which are the ones that the package prints.
+// Whether a decimal point anywhere in the text is followed by a number other than zero.
+pub spec fn has_nonzero_fraction(text: [u8]) -> Bool {
+  any point in 0..text.size {
+    text[point] == '.' and any at in point + 1..text.size {
+      '1' <= text[at] <= '9' and every i in point + 1..at { text[i] == '0' }
+    }
+  }
+}
+
+// The other claims above are about the plain forms, which are the ones that the package prints.
 
 // Whether text has only the bytes that a date is written with.
 pub spec fn is_plain_date(text: [u8]) -> Bool {

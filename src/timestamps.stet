@@ -30,6 +30,9 @@ Timestamp is Shown {
 pub fn Timestamp.parse(calendar: Calendar, text: Str) -> Timestamp fails Problem {
   claim if succeeds { result.date.calendar == calendar }
 
+  // No part of a second is ever dropped.
+  claim if syntax.has_nonzero_fraction(text) { fails }
+
   parts = syntax.read_timestamp(text.trim()) else fail :not_a_timestamp(text)
   midnight = Timestamp { date: Date.parse(calendar, parts.date) }
   if parts.has_fraction { fail :fraction_of_a_second(text) }
