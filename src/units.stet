@@ -72,15 +72,43 @@ pub fn Units.encode(self, time: Timestamp) -> Int fails Problem {
 // Decodes a count that's stored as a float, such as 15.5 days. It rounds to the nearest second,
 // since a float can't hold most times exactly, and half a second rounds away from the epoch.
 pub fn Units.decode_rounded(self, count: F64) -> Timestamp fails Problem {
-  claim if succeeds { result.date.calendar == @epoch.date.calendar }
+  claim succeeds
+    == (nearest_seconds(count, @unit) is some(seconds)
+      and has_second_number(@epoch.date.calendar, second_number(@epoch) + seconds))
+  claim if succeeds {
+    result.date.calendar == @epoch.date.calendar
+      and nearest_seconds(count, @unit) is some(seconds)
+      and second_number(result) == second_number(@epoch) + seconds
+  }
 
   if not count.is_finite() { fail :not_finite }
+  @epoch.plus_seconds(nearest_seconds(count, @unit) else fail :out_of_range)
+}
+
+// Returns the whole number of seconds that's nearest to a count, or none if no Int is.
+pub fn nearest_seconds(count: F64, unit: Unit) -> Int? {
+  spec seconds = count * F64(unit_length(unit))
+
+  claim never panics
+
+  // No two timestamps are as many as 7e18 seconds apart.
+  claim if count.abs() <= F64(7_000_000_000_000_000_000 / unit_length(unit)) { result is not none }
+
+  // What's allowed beyond half a second is for the rounding of floats, including the claim's own.
+  claim if result is some(nearest) {
+    (F64(nearest) - seconds).abs() <= 0.5 + 1e-9 + 1e-15 * seconds.abs()
+  }
 
   // Only the fraction is multiplied as a float, so a large count loses no precision.
-  whole = count.to_int() else fail :out_of_range
-  fraction = ((count - count.trunc()) * F64(seconds_in(@unit))).round().to_int() else never
-  seconds = whole.checked_mul(seconds_in(@unit))?.checked_add(fraction)
-  @epoch.plus_seconds(seconds else fail :out_of_range)
+  whole = try count.to_int()
+  prove count.trunc() == F64(whole)
+  prove (count - count.trunc()).abs() <= 1.001
+  prove (count - F64(whole)).abs() <= 1.001
+  rounded = ((count - F64(whole)) * F64(seconds_in(unit))).round()
+  prove -86_500.0 <= rounded <= 86_500.0
+  fraction = rounded.to_int() else never
+  prove -86_500 <= fraction <= 86_500
+  whole.checked_mul(seconds_in(unit))?.checked_add(fraction)
 }
 
 // Returns the number of units from the epoch to a timestamp, as a float. Within 100 million years

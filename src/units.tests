@@ -85,6 +85,27 @@ test "half a second rounds away from the epoch" {
   expect units.decode_rounded(-2.5) == units.decode(-3)
 }
 
+type FineSteps = Int where -(1 << 45) <= it <= 1 << 45
+
+test "a float is decoded as exact arithmetic would decode it" (unit: Unit, steps: FineSteps) {
+  // Dividing by a power of two is exact, so the count is just this fraction.
+  denominator = each(2, 256, 1 << 30)
+  units = Units { unit, epoch: Timestamp.parse(:no_leap, "1850-01-01 06:30:15") }
+  length = units.epoch.seconds_until(units.decode(1))
+  nearest = (2 * i128(steps.abs()) * i128(length) + i128(denominator)) / i128(2 * denominator)
+  expect units.decode_rounded(F64(steps) / F64(denominator))
+    == units.epoch.plus_seconds(steps.sign() * Int(nearest))
+}
+
+test "the floats on either side of half a second round apart" {
+  units = Units.parse(:no_leap, "seconds since 1850-01-01")
+  (whole, sign) = (each(0, 1, 2, 86_399, 4_000_000_000), each(1, -1))
+  half = F64(whole) + 0.5
+  just_below = F64.from_bits(half.bits() - 1)
+  expect units.decode_rounded(F64(sign) * just_below) == units.decode(sign * whole)
+  expect units.decode_rounded(F64(sign) * half) == units.decode(sign * (whole + 1))
+}
+
 test "a whole float is decoded exactly, however far from the epoch" {
   units = Units.parse(:no_leap, "days since 1850-01-01")
   expect units.decode_rounded(30_000_000_000_001.0) == units.decode(30_000_000_000_001)
