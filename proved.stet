@@ -1,8 +1,9 @@
 // The laws that relate several calls. This file is only here for its proofs.
 
-import ./modelcal { Calendar, Date, Keep, Timestamp, Units }
+import ./modelcal { Calendar, Date, Keep, Timestamp, Unit, Units }
 import ./src/calendars { month_length }
 import ./src/syntax
+import ./src/units { nearest_seconds, unit_length }
 
 pub proof fn day_number_round_trips(date: Date) {
   claim Date.from_day_number(date.calendar, date.day_number()) == date
@@ -70,6 +71,35 @@ pub proof fn encoded_timestamp_decodes_back(units: Units, time: Timestamp) {
   claim if units.encode(time) returns count { units.decode(count) == time }
 
   day_number_names_one_date(time.date)
+}
+
+// NOTES.md promises this for ten times as far, where it's only tested. The prover allows for a
+// rounding in each conversion between Int and F64, though those are exact here.
+pub proof fn timestamp_survives_as_a_float(units: Units, time: Timestamp) {
+  require time.date.calendar == units.epoch.date.calendar
+  require units.epoch.seconds_until(time).abs() <= 10_000_000 * 366 * 86_400
+
+  claim units.decode_rounded(units.encode_rounded(time)) == time
+
+  elapsed = units.epoch.seconds_until(time)
+  count_rounds_back(elapsed, units.unit)
+  day_number_names_one_date(time.date)
+}
+
+proof fn count_rounds_back(seconds: Int, unit: Unit) {
+  require -10_000_000 * 366 * 86_400 <= seconds <= 10_000_000 * 366 * 86_400
+
+  claim nearest_seconds(F64(seconds) / F64(unit_length(unit)), unit) == seconds
+
+  count = F64(seconds) / F64(unit_length(unit))
+  scaled = count * F64(unit_length(unit))
+  prove count.abs() <= F64(7_000_000_000_000_000_000 / unit_length(unit)) by { cases unit }
+  prove (scaled - F64(seconds)).abs() <= 0.075 by { cases unit }
+  if nearest_seconds(count, unit) is some(nearest) {
+    prove scaled.abs() <= 3.2e14
+    prove (F64(nearest) - scaled).abs() <= 0.83
+    prove nearest == seconds by { cases unit }
+  }
 }
 
 pub proof fn calendar_text_reads_back(calendar: Calendar) {

@@ -115,6 +115,9 @@ pub fn nearest_seconds(count: F64, unit: Unit) -> Int? {
 // of the epoch, `decode_rounded` gives back the same second.
 pub fn Units.encode_rounded(self, time: Timestamp) -> F64 fails Problem {
   claim succeeds == (time.date.calendar == @epoch.date.calendar)
+  claim if succeeds {
+    identical(result, F64(@epoch.seconds_until(time)) / F64(unit_length(@unit)))
+  }
 
   F64(@epoch.seconds_until(time)) / F64(seconds_in(@unit))
 }

@@ -111,6 +111,30 @@ test "a whole float is decoded exactly, however far from the epoch" {
   expect units.decode_rounded(30_000_000_000_001.0) == units.decode(30_000_000_000_001)
 }
 
+test "a whole float is decoded as its count is, up to the ends of the range of years" {
+  units = Units { unit: each(Unit.all), epoch: Timestamp.parse(:no_leap, "1850-01-01 06:30:15") }
+  for count in [
+    0,
+    1,
+    12_345,
+    36_499_999_000_001,
+    36_500_000_000_001,
+    875_999_000_000_001,
+    (1 << 53) - 1,
+    1 << 61,
+    1 << 62,
+  ] {
+    for signed in [count, -count] {
+      exact = units.decode(signed) catch _ {
+        expect units.decode_rounded(F64(signed)) fails :out_of_range
+        continue
+      }
+
+      expect units.decode_rounded(F64(signed)) == exact
+    }
+  }
+}
+
 test "a file's marker for a missing value isn't taken for a time" {
   units = Units { unit: each(Unit.all), epoch: Timestamp.parse(:no_leap, "1850-01-01") }
   expect units.decode_rounded(each(0.0 / 0.0, F64.infinity(), -F64.infinity())) fails :not_finite
@@ -129,4 +153,14 @@ test "a timestamp survives being stored as a float" (
   units = Units { unit, epoch: Timestamp.parse(calendar, "1850-01-01 06:30:15") }
   time = units.epoch.plus_seconds(seconds)
   expect units.decode_rounded(units.encode_rounded(time)) == time
+}
+
+// The proof stops at a tenth of this distance, and a float has the least to spare at the far end.
+test "each second of the furthest day survives being stored as a float" {
+  units = Units { unit: each(Unit.all), epoch: Timestamp.parse(:all_leap, "1850-01-01 06:30:15") }
+  sign = each(1, -1)
+  for seconds in hundred_million_years - 86_400..=hundred_million_years {
+    time = units.epoch.plus_seconds(sign * seconds)
+    expect units.decode_rounded(units.encode_rounded(time)) == time
+  }
 }
