@@ -84,6 +84,11 @@ test "days aren't counted between two calendars" {
     .days_until(Date.new(:day_360, 1850, 1, 1)) fails :different_calendars(:no_leap, :day_360)
 }
 
+test "dates of two calendars aren't equal, even with the same label and day number" {
+  (one, other) = (each(Calendar.all), each(Calendar.all))
+  expect (Date.new(one, 0, 1, 1) == Date.new(other, 0, 1, 1)) == (one == other)
+}
+
 test "a date's text reads back" (date: Date) { expect Date.parse(date.calendar, "{date}") == date }
 
 test "a date is read in the calendar that's named" {
