@@ -129,6 +129,24 @@ test "a time that can't be read isn't taken for midnight" {
   expect reprinted("1850-01-01{time}") fails :not_a_timestamp(_)
 }
 
+test "a field with three digits is refused, even if its value would fit" {
+  text = each(
+    "1850-001-01",
+    "1850-01-001",
+    "1850-1-1 012",
+    "1850-1-1 0:030",
+    "1850-1-1 0:0:030",
+    "1850-1-1 0:0 +001",
+  )
+  expect reprinted(text) fails :not_a_timestamp(_)
+}
+
+test "text that doesn't start with a whole date isn't a timestamp" {
+  expect reprinted(
+    each("", "UTC", "1850", "1850-01 12:00", "T12:00", "1850-01-01-06")
+  ) fails :not_a_timestamp(_)
+}
+
 expect reprinted("1992-10-8 15:15:42.5") fails :fraction_of_a_second(_)
 expect reprinted("1850-01-31 12:00") fails :no_such_date(:day_360, 1850, 1, 31)
 
