@@ -114,17 +114,17 @@ pub proof fn timestamp_text_reads_back(time: Timestamp) {
   date = "{time.date}"
   text = "{time}"
   clock = text.bytes[text.size - 8..]
-  prove text.size == date.size + 9
   prove text.bytes[..text.size - 9] == date
-  prove syntax.is_plain_date(date)
+
+  // Each field is printed in two digits, which read back as its value.
   prove clock[..2] == time.hour.zero_pad(2)
   prove clock[3..5] == time.minute.zero_pad(2)
   prove clock[6..] == time.second.zero_pad(2)
   number_reads_back(time.hour, 2)
   number_reads_back(time.minute, 2)
   number_reads_back(time.second, 2)
-  prove syntax.is_plain_clock(clock)
   prove syntax.clock_seconds(clock) == 3600 * time.hour + 60 * time.minute + time.second
+
   prove syntax.is_plain_timestamp(text)
   prove text.trim() == text
   prove date.trim() == date
@@ -159,7 +159,6 @@ pub proof fn units_text_reads_back(units: Units) {
   prove epoch.size > 0 and not epoch[0].is_space() and not epoch[epoch.size - 1].is_space()
   prove syntax.is_plain_units(text, name.size)
   prove text.trim() == text
-  prove syntax.read_units(text) is some((unit, rest)) and unit == name and rest == epoch
   prove name.lower_ascii() == name
   timestamp_text_reads_back(units.epoch)
   date_reads_as_its_midnight(units.epoch.date)

@@ -85,7 +85,7 @@ pub fn Units.decode_rounded(self, count: F64) -> Timestamp fails Problem {
   @epoch.plus_seconds(nearest_seconds(count, @unit) else fail :out_of_range)
 }
 
-// Returns the whole number of seconds that's nearest to a count, or none if no Int is.
+// Returns the whole number of seconds that's nearest to a count, or none if that isn't an Int.
 pub fn nearest_seconds(count: F64, unit: Unit) -> Int? {
   spec seconds = count * F64(unit_length(unit))
 
