@@ -25,8 +25,9 @@
 - `==` is false for dates of different calendars, even if their labels match.
 - Names of calendars and units may be in either case, and white space around any text is ignored.
 - A short year is read as it's written, so `50-1-1` is in year 50.
-- The units are days, hours, minutes and seconds, or their usual short forms. `months since` and
-  `years since` are refused, since readers disagree about their lengths.
+- The units are days, hours, minutes and seconds, their singulars, and the short forms `d`, `h`,
+  `hr`, `hrs`, `min`, `mins`, `s`, `sec` and `secs`. `months since` and `years since` are refused,
+  since readers disagree about their lengths.
 - Times are in whole seconds of UTC. A zone's offset is taken off as the text is read. Text with a
   fraction of a second other than zero, with a leap second or with 24:00 is refused.
 - `encode` fails if the time isn't a whole number of units from the epoch.

@@ -79,10 +79,28 @@ These hold in all four calendars, for every date in the range of years.
 - A whole count decodes to exactly that many units after the epoch, and encodes back to itself.
 - A conversion keeps the label or the day count as described above, and never makes two dates of
   one calendar change places. It reports exactly the dates that shifted.
+- The text that's printed for a calendar, a date, a timestamp or units reads back as the same value.
+  A printed date that's read as a timestamp gives that day's midnight.
+- Text with a fraction of a second other than zero is never accepted as a timestamp.
+- A float decodes to the nearest second. The proof allows half a second for that, plus a nanosecond
+  and one part in 10^15 of the time from the epoch, which is 0.03 s after a million years. A finite
+  float is refused only if it lands outside the range of years.
+- A timestamp that's encoded as a float decodes to the same second, within 10 million years of the
+  epoch.
 - Nothing in the package panics or overflows.
 
-Reading and printing text, and the rounding of floats, are only tested. The tests include reading
-back what was printed, and a comparison of Gregorian dates with the standard library's.
+These are only tested:
+
+- That the printed text looks as it does above, and the message of each problem.
+- Reading spellings that the package doesn't print, such as the other names of calendars and units,
+  short fields, a `T` and zones, and refusing text that's malformed.
+- That a timestamp survives as a float between 10 and 100 million years from the epoch.
+- That half a second rounds away from the epoch, and that a whole float decodes exactly however
+  large it is.
+- That Gregorian dates agree with the standard library's.
+
+The compiler refuses code that changes a date's calendar, compares dates with `<`, or leaves
+`convert_lossy` out of a `uses` list. test/misuse.sh checks that it still does.
 
 The month that you pass to `days_in_month`, and the time of day in a `Timestamp` that you build
 yourself, are checked at run time, and your code panics if they're out of range.
