@@ -57,6 +57,9 @@ pub fn Timestamp.seconds_until(self, other: Timestamp) -> Int fails Problem {
   claim succeeds == (@date.calendar == other.date.calendar)
   claim if succeeds { result == second_number(other) - second_number(self) }
 
+  // So a count that's too large for `nearest_seconds` is outside the range of years.
+  claim if succeeds { result.abs() < 6_400_000_000_000_000_000 }
+
   @date.days_until(other.date) * seconds_per_day + other.second_of_day() - @second_of_day()
 }
 
