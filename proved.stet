@@ -130,7 +130,16 @@ pub proof fn timestamp_text_reads_back(time: Timestamp) {
   prove date.trim() == date
   date_text_reads_back(time.date)
   prove syntax.read_label(date) is not none
-  day_number_names_one_date(time.date)
+
+  // The prover can find these two by itself, but takes several times as long.
+  prove syntax.read_timestamp(text) is some(parts)
+    and parts.date == date
+    and syntax.is_in_utc_at(parts, 3600 * time.hour + 60 * time.minute + time.second)
+  prove Timestamp { date: time.date }.plus_seconds(
+    3600 * time.hour + 60 * time.minute + time.second
+  ) == time by {
+    day_number_names_one_date(time.date)
+  }
 }
 
 pub proof fn date_reads_as_its_midnight(date: Date) {
