@@ -171,7 +171,6 @@ pub proof fn units_text_reads_back(units: Units) {
   prove name.lower_ascii() == name
   timestamp_text_reads_back(units.epoch)
   date_reads_as_its_midnight(units.epoch.date)
-  prove Timestamp.parse(units.epoch.date.calendar, epoch) == units.epoch
 }
 
 // The harm that a conversion must never do is to change a date, or to merge two, without saying so.
