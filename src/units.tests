@@ -164,3 +164,12 @@ test "each second of the furthest day survives being stored as a float" {
     expect units.decode_rounded(units.encode_rounded(time)) == time
   }
 }
+
+test "a count that's far from the epoch is written back as it was read" {
+  (text, count) = each(
+    ("days since 1850-01-01", 14_000_000_000_003.0),
+    ("hours since 1850-01-01", 50_000_000_000_001.0),
+  )
+  units = Units.parse(:no_leap, text)
+  expect units.encode_rounded(units.decode_rounded(count)) == count
+}
