@@ -173,3 +173,19 @@ test "a count that's far from the epoch is written back as it was read" {
   units = Units.parse(:no_leap, text)
   expect units.encode_rounded(units.decode_rounded(count)) == count
 }
+
+type FloatDigits = Int where 1 << 52 <= it < 1 << 53
+
+test "a time that was read from a float of any size is written back as the same time" (
+  unit: Unit,
+  digits: FloatDigits,
+) {
+  units = Units { unit, epoch: Timestamp.parse(:all_leap, "1850-01-01 06:30:15") }
+  var count = each(1.0, -1.0) * F64(digits) / 2.0.powi(70)
+  loop {
+    time = units.decode_rounded(count) catch :out_of_range { break }
+    expect units.decode_rounded(units.encode_rounded(time)) == time
+    expect units.encode_rounded(units.decode_rounded(count.trunc())) == count.trunc()
+    count *= 2.0
+  }
+}
