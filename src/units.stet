@@ -6,6 +6,9 @@ import ./problems { Problem }
 import ./syntax
 import ./timestamps { Timestamp, has_second_number, second_number }
 
+// An F64 holds every whole number up to this one.
+const max_exact_in_float = 1 << 53
+
 // Months and years are left out, since readers disagree about how long they are.
 pub type Unit = days | hours | minutes | seconds
 
@@ -115,11 +118,20 @@ pub fn nearest_seconds(count: F64, unit: Unit) -> Int? {
 // of the epoch, `decode_rounded` gives back the same second.
 pub fn Units.encode_rounded(self, time: Timestamp) -> F64 fails Problem {
   claim succeeds == (time.date.calendar == @epoch.date.calendar)
-  claim if succeeds {
+  claim if succeeds and @epoch.seconds_until(time).abs() <= max_exact_in_float {
     identical(result, F64(@epoch.seconds_until(time)) / F64(unit_length(@unit)))
   }
 
-  F64(@epoch.seconds_until(time)) / F64(seconds_in(@unit))
+  float_count(@epoch.seconds_until(time), @unit)
+}
+
+// Returns a number of seconds as a count of units.
+fn float_count(seconds: Int, unit: Unit) -> F64 {
+  length = seconds_in(unit)
+  if -max_exact_in_float <= seconds <= max_exact_in_float { return F64(seconds) / F64(length) }
+
+  // Making a float of this many seconds would round them, and the division would round them again.
+  F64(seconds / length) + F64(seconds % length) / F64(length)
 }
 
 // A unit's length in seconds, for the claims.
