@@ -189,3 +189,10 @@ test "a time that was read from a float of any size is written back as the same 
     count *= 2.0
   }
 }
+
+test "a second that no float holds isn't written as the next day" {
+  units = Units.parse(:no_leap, "days since 1850-01-01")
+  time = Timestamp.parse(:no_leap, "-540000000-01-01 23:59:59")
+  count = units.encode_rounded(time) catch _ { return }
+  expect units.decode_rounded(count) == time
+}
