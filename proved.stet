@@ -73,6 +73,12 @@ pub proof fn encoded_timestamp_decodes_back(units: Units, time: Timestamp) {
   day_number_names_one_date(time.date)
 }
 
+pub proof fn encoded_float_decodes_back(units: Units, time: Timestamp) {
+  claim if units.encode_rounded(time) returns count { units.decode_rounded(count) == time }
+
+  day_number_names_one_date(time.date)
+}
+
 // NOTES.md promises this for ten times as far, where it's only tested. The prover allows for a
 // rounding in each conversion between Int and F64, though those are exact here.
 pub proof fn timestamp_survives_as_a_float(units: Units, time: Timestamp) {
