@@ -31,7 +31,8 @@
 - Times are in whole seconds of UTC. A zone's offset is taken off as the text is read. Text with a
   fraction of a second other than zero, with a leap second or with 24:00 is refused.
 - `encode` fails if the time isn't a whole number of units from the epoch.
-- `decode_rounded` rounds half a second away from the epoch. A time survives being stored as a float
-  within 100 million years of the epoch.
+- `decode_rounded` rounds half a second away from the epoch.
+- `encode_rounded` fails if no float would read back as the same second. That never happens within
+  100 million years of the epoch.
 - Keeping the day count fails if the epoch isn't in the dates' calendar, or if the new calendar lacks
   its label. If one date can't be converted, the whole call fails.

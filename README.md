@@ -85,8 +85,8 @@ These hold in all four calendars, for every date in the range of years.
 - A float decodes to the nearest second. The proof allows half a second for that, plus a nanosecond
   and one part in 10^15 of the time from the epoch, which is 0.03 s after a million years. A finite
   float is refused only if it lands outside the range of years.
-- A timestamp that's encoded as a float decodes to the same second, within 10 million years of the
-  epoch.
+- A timestamp that's encoded as a float decodes to the same second. That's checked on every call,
+  which fails if it wouldn't, and the check always passes within 10 million years of the epoch.
 - Nothing in the package panics or overflows.
 
 These are only tested:
@@ -94,7 +94,8 @@ These are only tested:
 - That the printed text looks as it does above, and the message of each problem.
 - Reading spellings that the package doesn't print, such as the other names of calendars and units,
   short fields, a `T` and zones, and refusing text that's malformed.
-- That a timestamp survives as a float between 10 and 100 million years from the epoch.
+- That a timestamp can be encoded as a float between 10 and 100 million years from the epoch, and at
+  any distance if it was decoded from one.
 - That half a second rounds away from the epoch, and that a whole float decodes exactly however
   large it is.
 - That Gregorian dates agree with the standard library's.

@@ -16,6 +16,7 @@ pub type Problem =
   | unknown_unit(Text)
   | not_a_whole_number(Unit)
   | not_finite
+  | too_far_for_a_float
 
 Problem is Shown {
   fn text(self) -> Text {
@@ -36,6 +37,7 @@ Problem is Shown {
       :unknown_unit(name) => "the unit '{name}' isn't days, hours, minutes or seconds"
       :not_a_whole_number(unit) => "the time isn't a whole number of {unit.name} from the epoch"
       :not_finite => "the count isn't a finite number"
+      :too_far_for_a_float => "the time is too far from the epoch for a float to hold its second"
     }
   }
 }

@@ -52,4 +52,6 @@ test "a count that can't be written or read says why" {
   expect message_of(() => units.encode(units.epoch.plus_seconds(60)))
     == "the time isn't a whole number of hours from the epoch"
   expect message_of(() => units.decode_rounded(F64.infinity())) == "the count isn't a finite number"
+  expect message_of(() => units.encode_rounded(units.epoch.plus_seconds((1 << 60) + 1)))
+    == "the time is too far from the epoch for a float to hold its second"
 }

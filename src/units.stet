@@ -114,19 +114,29 @@ pub fn nearest_seconds(count: F64, unit: Unit) -> Int? {
   whole.checked_mul(seconds_in(unit))?.checked_add(fraction)
 }
 
-// Returns the number of units from the epoch to a timestamp, as a float. Within 100 million years
-// of the epoch, `decode_rounded` gives back the same second.
+// Returns the number of units from the epoch to a timestamp, as a float that `decode_rounded` turns
+// back into the same second. It fails if there's no such float, but within 100 million years of the
+// epoch there always is.
 pub fn Units.encode_rounded(self, time: Timestamp) -> F64 fails Problem {
-  claim succeeds == (time.date.calendar == @epoch.date.calendar)
-  claim if succeeds and @epoch.seconds_until(time).abs() <= max_exact_in_float {
-    identical(result, F64(@epoch.seconds_until(time)) / F64(unit_length(@unit)))
+  claim succeeds
+    == (@epoch.seconds_until(time) returns elapsed
+      and nearest_seconds(float_count(elapsed, @unit), @unit) == elapsed)
+  claim if succeeds {
+    identical(result, float_count(@epoch.seconds_until(time), @unit))
   }
 
-  float_count(@epoch.seconds_until(time), @unit)
+  seconds = @epoch.seconds_until(time)
+  count = float_count(seconds, @unit)
+  if nearest_seconds(count, @unit) != seconds { fail :too_far_for_a_float }
+  count
 }
 
 // Returns a number of seconds as a count of units.
-fn float_count(seconds: Int, unit: Unit) -> F64 {
+pub fn float_count(seconds: Int, unit: Unit) -> F64 {
+  claim if -max_exact_in_float <= seconds <= max_exact_in_float {
+    identical(result, F64(seconds) / F64(unit_length(unit)))
+  }
+
   length = seconds_in(unit)
   if -max_exact_in_float <= seconds <= max_exact_in_float { return F64(seconds) / F64(length) }
 

@@ -61,6 +61,10 @@ test "encoding drops no part of a unit, and crosses no calendars" {
   expect units.encode(Timestamp {
     date: Date.new(:day_360, 1850, 1, 1),
   }) fails :different_calendars(..)
+
+  expect units.encode_rounded(Timestamp {
+    date: Date.new(:day_360, 1850, 1, 1),
+  }) fails :different_calendars(..)
 }
 
 test "a huge count is refused, and doesn't overflow" {
@@ -193,6 +197,6 @@ test "a time that was read from a float of any size is written back as the same 
 test "a second that no float holds isn't written as the next day" {
   units = Units.parse(:no_leap, "days since 1850-01-01")
   time = Timestamp.parse(:no_leap, "-540000000-01-01 23:59:59")
-  count = units.encode_rounded(time) catch _ { return }
-  expect units.decode_rounded(count) == time
+  expect units.encode_rounded(time) fails :too_far_for_a_float
+  expect units.decode_rounded(units.encode_rounded(time.plus_seconds(1))) == time.plus_seconds(1)
 }
