@@ -97,6 +97,9 @@ pub fn nearest_seconds(count: F64, unit: Unit) -> Int? {
   // No two timestamps are as many as 7e18 seconds apart.
   claim if count.abs() <= F64(7_000_000_000_000_000_000 / unit_length(unit)) { result is not none }
 
+  // Without this, the next claim would allow any answer where `seconds` overflows to infinity.
+  claim if result is not none { count.abs() <= 1e19 }
+
   // What's allowed beyond half a second is for the rounding of floats, including the claim's own.
   claim if result is some(nearest) {
     (F64(nearest) - seconds).abs() <= 0.5 + 1e-9 + 1e-15 * seconds.abs()

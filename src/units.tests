@@ -143,6 +143,7 @@ test "a file's marker for a missing value isn't taken for a time" {
   units = Units { unit: each(Unit.all), epoch: Timestamp.parse(:no_leap, "1850-01-01") }
   expect units.decode_rounded(each(0.0 / 0.0, F64.infinity(), -F64.infinity())) fails :not_finite
   expect units.decode_rounded(each(9.969209968386869e36, 1e20, -9e18)) fails :out_of_range
+  expect units.decode_rounded(each(F64.max_value(), -F64.max_value())) fails :out_of_range
 }
 
 const hundred_million_years = 100_000_000 * 366 * 86_400
