@@ -34,6 +34,11 @@ test "a calendar that's refused is quoted as it was written" {
     == "the calendar 'Standard' is Julian before October 1582, so it isn't proleptic_gregorian"
 }
 
+test "the Julian calendar isn't said to stop being Julian in 1582" {
+  expect message_of(() => Calendar.parse("julian"))
+    == "the calendar 'julian' is Julian in every year, so it isn't proleptic_gregorian"
+}
+
 test "text that can't be read is quoted" {
   expect message_of(() => Date.parse(:no_leap, "31/01/1850"))
     == "'31/01/1850' isn't a date like 1850-01-31"
