@@ -39,6 +39,21 @@ test "the Julian calendar isn't said to stop being Julian in 1582" {
     == "the calendar 'julian' is Julian in every year, so it isn't proleptic_gregorian"
 }
 
+// A user who reads that the calendars agree after some year will rely on it.
+test "only the calendars that turn Gregorian in 1582 are said to, however they're written" {
+  (name, turns_gregorian) = each(
+    ("standard", true),
+    ("gregorian", true),
+    ("julian", false),
+    ("none", false),
+    ("utc", false),
+    ("tai", false),
+  )
+  for text in [name, name.upper_ascii(), " {name}\n"] {
+    expect message_of(() => Calendar.parse(text)).contains("1582") == turns_gregorian
+  }
+}
+
 test "text that can't be read is quoted" {
   expect message_of(() => Date.parse(:no_leap, "31/01/1850"))
     == "'31/01/1850' isn't a date like 1850-01-31"
