@@ -28,6 +28,8 @@ Problem is Shown {
         "a date in the {one} calendar can't be counted against one in the {other} calendar"
       :unknown_calendar(name) =>
         "the calendar '{name}' isn't 360_day, noleap, all_leap or proleptic_gregorian"
+      :has_julian_dates(name) if name.trim().equals_no_case_ascii("julian") =>
+        "the calendar '{name}' is Julian in every year, so it isn't proleptic_gregorian"
       :has_julian_dates(name) =>
         "the calendar '{name}' is Julian before October 1582, so it isn't proleptic_gregorian"
       :not_a_date(text) => "'{text}' isn't a date like 1850-01-31"
