@@ -9,6 +9,10 @@
   date moved, though a daily series now has a gap there.
 - **What becomes of a label that the new calendar lacks?** It moves to its month's last day and is
   reported, and isn't left out. So the dates still line up with their data, but two may be the same.
+- **Should units remember their zone?** They don't, so `days since 1850-01-01 00:00 +01:00` has its
+  epoch on the last day of 1849. Keeping the day count from that date, and not from the written one,
+  puts 360-day dates a day early in `noleap`, and fails the other way. README.md warns of it. The
+  alternative is to keep the written date in `Units`, which changes a public type.
 
 ## What must always hold
 1. A date that I turn into a day count and back is the same date, in every calendar.

@@ -59,8 +59,12 @@ whose year, month or day changed.
 - `:label` keeps the year, the month and the day. A day that the new calendar lacks moves to its
   month's last day, so two dates may become the same. A day that only the new calendar has is left
   as a gap, which shifts no date.
-- `:day_count(epoch)` keeps the number of days since a date, such as `units.epoch.date`. A daily
-  series stays daily, but its dates drift through the seasons.
+- `:day_count(epoch)` keeps the number of days since a date. A daily series stays daily, but its
+  dates drift through the seasons.
+
+To keep a file's counts, pass the epoch's date as the file writes it. That's `units.epoch.date`,
+unless the units have a zone's offset. `units.epoch` is in UTC, so `1850-01-01 00:00 +01:00` puts it
+on the last day of 1849, and counting from there can leave every date a day out.
 
 It's a `restricted` function, so a function's `uses` list has to name it, and a program can ban it
 with `nobody may use climate/modelcal.convert_lossy` in its limits.

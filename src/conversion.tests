@@ -74,3 +74,21 @@ test "a day count that runs past the last year is refused" {
     :day_count(epoch),
   ) fails :out_of_range
 }
+
+test "keeping the day count from a file's epoch as it's written gives the dates of its counts" (
+  source: Calendar,
+  to: Calendar,
+  hours: i32,
+) {
+  epoch = each("1850-01-01", "1850-02-28")
+  text = "hours since {epoch} {each("00:00", "12:00", "00:00 +01:00", "20:00 -6:00")}"
+  date = Units.parse(source, text).decode(hours).date
+  expect convert_lossy([date], to, :day_count(Date.parse(source, epoch))).dates
+    == [Units.parse(to, text).decode(hours).date]
+}
+
+test "a zone can move the epoch of units to a day that the calendars disagree about" {
+  text = "days since 1850-01-01 00:00 +01:00"
+  expect "{Units.parse(:day_360, text).epoch.date}" == "1849-12-30"
+  expect "{Units.parse(:no_leap, text).epoch.date}" == "1849-12-31"
+}

@@ -12,6 +12,7 @@ const max_exact_in_float = 1 << 53
 // Months and years are left out, since readers disagree about how long they are.
 pub type Unit = days | hours | minutes | seconds
 
+// The epoch is in UTC, so if its text had a zone, its date may not be the one that was written.
 pub data Units { unit: Unit, epoch: Timestamp }
 
 // Prints as "days since 1850-01-01", with the epoch's time unless that's midnight.
