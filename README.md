@@ -45,7 +45,7 @@ demo/main.stet is a longer example, which `stet run demo/main.stet` builds and r
 | `Calendar` | `parse`, `days_in_year`, `days_in_month` |
 | `Date` | `new`, `parse`, `label`, `day_of_year`, `day_number`, `from_day_number`, `plus_days`, `minus_days`, `plus_months`, `minus_months`, `days_until` |
 | `Timestamp`, a date with a time of day | `parse`, `plus_seconds`, `seconds_until` |
-| `Units` | `parse`, `decode` and `encode` for whole counts, and `decode_rounded` and `encode_rounded` for floats, to the nearest second |
+| `Units` | `parse`, `decode` and `encode` for whole counts, and `decode_rounded` and `encode_rounded` for 64-bit floats, to the nearest second |
 
 Each of these prints as text that its `parse` reads. A call that can't give a right answer fails
 with a `Problem`, as when a date doesn't exist or two dates are in different calendars. Dates have
@@ -65,6 +65,9 @@ whose year, month or day changed.
 To keep a file's counts, pass the epoch's date as the file writes it. That's `units.epoch.date`,
 unless the units have a zone's offset. `units.epoch` is in UTC, so `1850-01-01 00:00 +01:00` puts it
 on the last day of 1849, and counting from there can leave every date a day out.
+
+It converts dates, and knows nothing of their times. If several steps a day land on one date, as
+February 28, 29 and 30 may, their times of day repeat and run backward. Use the shifts to find them.
 
 It's a `restricted` function, so a function's `uses` list has to name it, and a program can ban it
 with `nobody may use climate/modelcal.convert_lossy` in its limits.
@@ -89,7 +92,7 @@ These hold in all four calendars, for every date in the range of years.
 - A float decodes to the nearest second. The proof allows half a second for that, plus a nanosecond
   and one part in 10^15 of the time from the epoch, which is 0.03 s after a million years. A finite
   float is refused only if it lands outside the range of years.
-- A timestamp that's encoded as a float decodes to the same second. That's checked on every call,
+- A timestamp that's encoded as an F64 decodes to the same second. That's checked on every call,
   which fails if it wouldn't, and the check always passes within 10 million years of the epoch.
 - Nothing in the package panics or overflows.
 
@@ -104,8 +107,9 @@ These are only tested:
   large it is.
 - That Gregorian dates agree with the standard library's.
 
-The compiler refuses code that changes a date's calendar, compares dates with `<`, or leaves
-`convert_lossy` out of a `uses` list. test/misuse.sh checks that it still does.
+The compiler refuses code that sets a date's `calendar`, compares dates with `<`, or leaves
+`convert_lossy` out of a `uses` list. test/misuse.sh checks that it still does. But a day number, a
+count or a date's text doesn't carry its calendar, so nothing stops you from reading it in another.
 
 The month that you pass to `days_in_month`, and the time of day in a `Timestamp` that you build
 yourself, are checked at run time, and your code panics if they're out of range.

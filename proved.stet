@@ -79,8 +79,9 @@ pub proof fn encoded_float_decodes_back(units: Units, time: Timestamp) {
   day_number_names_one_date(time.date)
 }
 
-// NOTES.md promises this for ten times as far, where it's only tested. The prover allows for a
-// rounding in each conversion between Int and F64, though those are exact here.
+// Encoding never fails this near. NOTES.md promises that for ten times as far, where it's only
+// tested. The prover allows for a rounding in each conversion between Int and F64, though those are
+// exact here.
 pub proof fn timestamp_survives_as_a_float(units: Units, time: Timestamp) {
   require time.date.calendar == units.epoch.date.calendar
   require units.epoch.seconds_until(time).abs() <= 10_000_000 * 366 * 86_400
