@@ -1,22 +1,7 @@
 # Notes
 
 ## Open questions
-- **Which calendars are "proleptic"?** Only the proleptic Gregorian, the one whose year length the
-  spec gives. The names `standard` and `gregorian` are refused, since in climate files they mean a
-  calendar that is Julian before October 1582. So is `julian`.
-- **What is a "shifted" date?** One whose year, month or day differs after a conversion. So when
-  labels are kept, the days that only the new calendar has, such as January 31, aren't reported: no
-  date moved, though a daily series now has a gap there.
-- **What becomes of a label that the new calendar lacks?** It moves to its month's last day and is
-  reported, and isn't left out. So the dates still line up with their data, but two may be the same,
-  and then a series with several steps a day runs backward there.
-- **Should units remember their zone?** They don't, so `days since 1850-01-01 00:00 +01:00` has its
-  epoch on the last day of 1849. Keeping the day count from that date, and not from the written one,
-  puts 360-day dates a day early in `noleap`, and fails the other way. README.md warns of it. The
-  alternative is to keep the written date in `Units`, which changes a public type.
-- **Should a day number carry its calendar?** It's a plain Int, as a file's counts are. So
-  `Date.from_day_number(:no_leap, date.day_number())` takes the 360-day 2000-01-01 to 1972-08-09,
-  without the marked conversion. A type of its own would stop that, though not for counts.
+None.
 
 ## What must always hold
 1. A date that I turn into a day count and back is the same date, in every calendar.
@@ -24,11 +9,20 @@
 3. I never get a date that my calendar lacks. The day of the year is between 1 and the year's length.
 4. Within one calendar, a later date has a larger day count, and the next day's is larger by one.
 5. Adding months lands in the right month, and tells me whenever it had to clamp the day.
-6. My dates never change calendar, or get counted against another calendar's, unless I call the
-   marked conversion. That tells me of every date that it shifted.
+6. My dates never change calendar, or get counted against another calendar's, unless I call one of
+   the two marked functions, to convert dates or to line up an axis. Each tells me of every date
+   that it shifted.
 7. A date or a time value that I write out reads back as the same one.
+8. When I line up an axis, every step that I give is either kept once, with its time of day, or
+   reported as dropped. I'm told of every step that shifted, every copy and every invented day.
+9. The new steps always run strictly forward. With filling, whole years with the same times on every
+   day become exactly those whole years in the new calendar.
+10. If I line an axis up without filling, and line the result up back again in the same way, I get
+    exactly the steps that were kept.
 
 ## Other rules
+- The calendar names `standard`, `gregorian` and `julian` are refused, since in climate files they
+  mean calendars with Julian dates.
 - A day number counts from 0000-01-01 in the date's own calendar.
 - `==` is false for dates of different calendars, even if their labels match.
 - Names of calendars and units may be in either case, but `T`, `Z`, `UTC` and `GMT` have to be in
@@ -46,3 +40,9 @@
   100 million years of the epoch.
 - Keeping the day count fails if the epoch isn't in the dates' calendar, or if the new calendar lacks
   its label. If one date can't be converted, the whole call fails. An empty list never does.
+- Lining up an axis checks its steps even if they're already in the new calendar, and checks those
+  that it would drop. A step in another calendar than the first is reported as that, whatever its
+  label.
+- An invented day is filled with just the steps that the last kept day has, even if that's only part
+  of a day.
+- Lining up takes time in proportion to the number of steps, however far apart they are.
