@@ -9,6 +9,7 @@ part src/conversion
 
 import ./src/calendars { month_length }
 import ./src/dates { has_day_number }
+import ./src/partners
 import ./src/problems
 import ./src/timestamps
 import ./src/units
@@ -24,4 +25,5 @@ pub type Hour = timestamps.Hour
 pub type MinuteOrSecond = timestamps.MinuteOrSecond
 pub type Unit = units.Unit
 pub type Units = units.Units
+pub type Pairing = partners.Pairing
 pub type Problem = problems.Problem

@@ -78,7 +78,13 @@ pub fn Date.from_day_number(calendar: Calendar, day_number: Int) -> Date fails P
   }
 
   year = calendar.year_of(day_number) else fail :out_of_range
-  days_passed = day_number - calendar.days_before_year(year)
+  Date.in_year(calendar, year, day_number - calendar.days_before_year(year))
+}
+
+// Returns the date that it is once this many days of the year have passed.
+internal fn Date.in_year(calendar: Calendar, year: Year, days_passed: Int) -> Date {
+  require 0 <= days_passed < calendar.days_in_year(year)
+
   month = calendar.month_of(year, days_passed)
   Date { calendar, year, month, day: days_passed - calendar.days_before_month(year, month) + 1 }
 }
