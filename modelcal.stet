@@ -5,11 +5,11 @@ pub module
 must be proved
 must not panic
 
-part src/conversion
+part src/alignment, src/conversion
 
 import ./src/calendars { month_length }
 import ./src/dates { has_day_number }
-import ./src/partners
+import ./src/partners { partner }
 import ./src/problems
 import ./src/timestamps
 import ./src/units

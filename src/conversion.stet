@@ -1,4 +1,4 @@
-// Moving dates from one calendar to another, which is the only lossy step on dates.
+// Moving dates from one calendar to another, each by itself. That's lossy.
 
 part of modelcal
 
@@ -9,7 +9,7 @@ part of modelcal
 //   label the new one has too.
 pub type Keep = label | day_count(Date)
 
-// A date whose label changed. Its index is the same in the input and the output.
+// A date whose label changed. Its index is its position in the input.
 pub data Shift { index: Size, before: Date, after: Date }
 
 // There's a date for each one that was given, in the same order, so they still line up with their

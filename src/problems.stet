@@ -17,6 +17,8 @@ pub type Problem =
   | not_a_whole_number(Unit)
   | not_finite
   | too_far_for_a_float
+  | step_in_another_calendar(Size)  // The number is the step's position in its axis, from 0.
+  | step_not_later(Size)
 
 Problem is Shown {
   fn text(self) -> Text {
@@ -40,6 +42,9 @@ Problem is Shown {
       :not_a_whole_number(unit) => "the time isn't a whole number of {unit.name} from the epoch"
       :not_finite => "the count isn't a finite number"
       :too_far_for_a_float => "the time is too far from the epoch for a float to hold its second"
+      :step_in_another_calendar(index) =>
+        "the step at position {index} isn't in the same calendar as the steps before it"
+      :step_not_later(index) => "the step at position {index} isn't later than the step before it"
     }
   }
 }

@@ -1,4 +1,5 @@
 // Each problem comes from a real call, so these also check what the call puts in it.
+import ../modelcal
 import ./dates { Date }
 import ./timestamps { Timestamp }
 import ./units { Units }
@@ -74,4 +75,13 @@ test "a count that can't be written or read says why" {
   expect message_of(() => units.decode_rounded(F64.infinity())) == "the count isn't a finite number"
   expect message_of(() => units.encode_rounded(units.epoch.plus_seconds((1 << 60) + 1)))
     == "the time is too far from the epoch for a float to hold its second"
+}
+
+test "a step that's refused is named by its position" {
+  step = Timestamp.parse(:no_leap, "1850-01-01")
+  other = Timestamp.parse(:day_360, "1850-01-02")
+  expect message_of(() => modelcal.align_lossy([step, step], :no_leap, :label))
+    == "the step at position 1 isn't later than the step before it"
+  expect message_of(() => modelcal.align_lossy([step, other], :no_leap, :label))
+    == "the step at position 1 isn't in the same calendar as the steps before it"
 }

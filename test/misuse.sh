@@ -1,6 +1,6 @@
 #!/bin/sh
-# A date changes calendar only in the marked conversion, and is never compared with another
-# calendar's by `<`. The compiler enforces that, so this checks that it refuses a user who tries.
+# A date changes calendar only in a marked function, and is never compared with another calendar's
+# by `<`. The compiler enforces that, so this checks that it refuses a user who tries.
 set -eu
 
 mkdir -p tmp
@@ -29,6 +29,11 @@ refused() {
 convert='{ modelcal.convert_lossy(dates, :no_leap, :label).dates }'
 accepted "pub fn f(dates: [Date]) -> List<Date> uses modelcal.convert_lossy $convert"
 refused missing-uses "pub fn f(dates: [Date]) -> List<Date> uses nothing $convert"
+align='{ modelcal.align_lossy(steps, :no_leap, :label).steps.size }'
+accepted "pub fn f(steps: [Timestamp]) -> Int uses modelcal.align_lossy $align"
+refused missing-uses "pub fn f(steps: [Timestamp]) -> Int uses nothing $align"
+refused missing-uses "pub fn f(steps: [Timestamp]) -> Int uses modelcal.convert_lossy $align"
+refused not-public 'pub fn f(steps: [Timestamp]) { _ = modelcal.kept_steps(steps, :no_leap, :label) }'
 refused not-public 'pub fn f(date: Date) -> Date { modelcal.convert_one(date, :no_leap, :label) }'
 refused private-field 'pub fn f(edit date: Date) { date.calendar = :all_leap }'
 refused private-field 'pub fn f(date: Date) -> Date { Date { ..date, calendar: :all_leap } }'
