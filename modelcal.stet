@@ -9,7 +9,7 @@ part src/alignment, src/conversion
 
 import ./src/calendars { month_length }
 import ./src/dates { has_day_number }
-import ./src/partners { partner }
+import ./src/partners { partner, unpaired_days_after }
 import ./src/problems
 import ./src/timestamps
 import ./src/units

@@ -1,3 +1,5 @@
+import ./calendars { max_year }
+
 fn axis(calendar: Calendar, times: [Str]) -> List<Timestamp> {
   times.map(time => Timestamp.parse(calendar, time))
 }
@@ -14,24 +16,30 @@ fn every_noon(calendar: Calendar, first_year: Int, last_year: Int) -> List<Times
 
 fn Alignment.times(self) -> List<Timestamp> { @steps.map(step => step.time) }
 
-fn Alignment.described(self) -> List<Text> { @steps.map(step => "{step.time} from {step.source}") }
+fn Alignment.described(self) -> List<Text> {
+  @steps.map(
+    step => "{step.time} {if step.is_copy { "copied from" } else { "from" }} {step.source}"
+  )
+}
+
+fn Alignment.invented_text(self) -> List<Text> { @invented.map(date => "{date}") }
 
 test "by label, the steps of a day that the new calendar lacks are dropped" {
   steps = axis(:day_360, [
     "2001-02-28 00:00", "2001-02-28 12:00", "2001-02-29 00:00", "2001-02-30 12:00",
     "2001-03-01 00:00",
   ])
-  aligned = align_lossy(steps, :no_leap, :label)
+  aligned = align_lossy(steps, :no_leap, :label, fill: true)
   expect aligned.described()
     == ["2001-02-28 00:00:00 from 0", "2001-02-28 12:00:00 from 1", "2001-03-01 00:00:00 from 4"]
   expect aligned.dropped
     == [DroppedStep { index: 2, time: steps[2] }, DroppedStep { index: 3, time: steps[3] }]
-  expect aligned.shifts.is_empty()
+  expect aligned.shifts.is_empty() and aligned.invented.is_empty()
 }
 
 test "by place in the year, a 360-day year is spread over a Gregorian one" {
   steps = every_noon(:day_360, 2001, 2001)
-  aligned = align_lossy(steps, :proleptic_gregorian, :place_in_year)
+  aligned = align_lossy(steps, :proleptic_gregorian, :place_in_year, fill: false)
   expect aligned.steps.size == 360 and aligned.dropped.is_empty()
   expect aligned.described()[59] == "2001-03-02 12:00:00 from 59"
   expect aligned.described()[359] == "2001-12-31 12:00:00 from 359"
@@ -44,8 +52,10 @@ test "by place in the year, a 360-day year is spread over a Gregorian one" {
 }
 
 test "by place in the year, a leap year loses six days" {
-  aligned = align_lossy(every_noon(:proleptic_gregorian, 2000, 2000), :day_360, :place_in_year)
+  steps = every_noon(:proleptic_gregorian, 2000, 2000)
+  aligned = align_lossy(steps, :day_360, :place_in_year, fill: true)
   expect aligned.times() == every_noon(:day_360, 2000, 2000)
+  expect aligned.invented.is_empty()
   expect aligned.dropped.map(step => "{step.index}: {step.time.date}") == [
     "30: 2000-01-31",
     "91: 2000-04-01",
@@ -56,42 +66,119 @@ test "by place in the year, a leap year loses six days" {
   ]
 }
 
+test "invented days stay empty, or each gets every step of the day before them" {
+  steps = axis(:no_leap, ["2001-02-28 06:00", "2001-02-28 18:00", "2001-03-01 06:00"])
+  unfilled = align_lossy(steps, :day_360, :label, fill: false)
+  expect unfilled.invented_text() == ["2001-02-29", "2001-02-30"]
+  expect unfilled.described()
+    == ["2001-02-28 06:00:00 from 0", "2001-02-28 18:00:00 from 1", "2001-03-01 06:00:00 from 2"]
+
+  filled = align_lossy(steps, :day_360, :label, fill: true)
+  expect filled.invented == unfilled.invented
+  expect filled.described() == [
+    "2001-02-28 06:00:00 from 0",
+    "2001-02-28 18:00:00 from 1",
+    "2001-02-29 06:00:00 copied from 0",
+    "2001-02-29 18:00:00 copied from 1",
+    "2001-02-30 06:00:00 copied from 0",
+    "2001-02-30 18:00:00 copied from 1",
+    "2001-03-01 06:00:00 from 2",
+  ]
+}
+
+test "a leap day is invented only after a day with a kept step" {
+  steps = axis(:no_leap, ["2000-02-28 06:00", "2000-03-01 06:00"])
+  aligned = align_lossy(steps, :proleptic_gregorian, :place_in_year, fill: false)
+  expect aligned.described() == ["2000-02-28 06:00:00 from 0", "2000-03-01 06:00:00 from 1"]
+  expect aligned.invented_text() == ["2000-02-29"]
+  expect align_lossy(steps[1..], :proleptic_gregorian, :place_in_year, fill: false).invented
+    .is_empty()
+}
+
+test "a hole in the input is neither reported nor filled" {
+  aligned = align_lossy(axis(:day_360, ["2001-01-29", "2001-02-01"]), :no_leap, :label, fill: true)
+  expect aligned.described() == ["2001-01-29 00:00:00 from 0", "2001-02-01 00:00:00 from 1"]
+  expect aligned.invented.is_empty()
+}
+
+test "a day is invented at the end of the axis, even in the last year" {
+  steps = axis(:day_360, ["1850-01-16 00:00", "99999999999-12-30 00:00"])
+  aligned = align_lossy(steps, :proleptic_gregorian, :label, fill: true)
+  expect aligned.described() == [
+    "1850-01-16 00:00:00 from 0",
+    "99999999999-12-30 00:00:00 from 1",
+    "99999999999-12-31 00:00:00 copied from 1",
+  ]
+  expect aligned.invented_text() == ["99999999999-12-31"]
+}
+
+test "an axis may run from the first day to the last" {
+  (from, to) = (each(Calendar.all), each(Calendar.all))
+  last_day = Date.new(from, max_year, 12, from.days_in_month(max_year, 12))
+  steps = [Timestamp { date: Date.new(from, -max_year, 1, 1) }, Timestamp { date: last_day }]
+  expect align_lossy(steps, to, :place_in_year, fill: true).described() == [
+    "-99999999999-01-01 00:00:00 from 0",
+    "99999999999-12-{if to is :day_360 { 30 } else { 31 }} 00:00:00 from 1",
+  ]
+}
+
+test "a daily 360-day run from 1850 to 2014 is filled to every Gregorian day" {
+  (pairing, counts) =
+    each((Pairing.label, (290, 0, 1155)), (Pairing.place_in_year, (0, 43_640, 865)))
+  steps = every_noon(:day_360, 1850, 2014)
+  aligned = align_lossy(steps, :proleptic_gregorian, pairing, fill: true)
+  expect steps.size == 59_400 and aligned.steps.size == 60_265
+  expect aligned.times() == every_noon(:proleptic_gregorian, 1850, 2014)
+  expect (aligned.dropped.size, aligned.shifts.size, aligned.invented.size) == counts
+}
+
 test "an empty axis gives an empty answer" {
-  expect align_lossy([], each(Calendar.all), each(Pairing.all))
-    == Alignment { steps: [], dropped: [], shifts: [] }
+  expect align_lossy([], each(Calendar.all), each(Pairing.all), each(false, true))
+    == Alignment { steps: [], dropped: [], shifts: [], invented: [] }
 }
 
 test "an axis that's already in the new calendar comes back unchanged" {
   calendar = each(Calendar.all)
   steps = every_noon(calendar, 2000, 2001)
-  aligned = align_lossy(steps, calendar, each(Pairing.all))
+  aligned = align_lossy(steps, calendar, each(Pairing.all), each(false, true))
   expect aligned.times() == steps
-  for index, step in aligned.steps { expect step.source == index }
-  expect aligned.dropped.is_empty() and aligned.shifts.is_empty()
+  for index, step in aligned.steps { expect step.source == index and not step.is_copy }
+  expect aligned.dropped.is_empty() and aligned.shifts.is_empty() and aligned.invented.is_empty()
 }
 
 test "a repeated step is refused, whatever the new calendar is" {
   steps = axis(:no_leap, ["2001-01-01 00:00", "2001-01-02 00:00", "2001-01-02 00:00"])
-  expect align_lossy(steps, each(Calendar.all), each(Pairing.all)) fails :step_not_later(2)
+  expect align_lossy(
+    steps,
+    each(Calendar.all),
+    each(Pairing.all),
+    each(false, true),
+  ) fails :step_not_later(2)
 }
 
 test "a step that runs backward is refused, even if it would be dropped" {
   steps = axis(:day_360, ["2001-02-30 00:00:01", "2001-02-30 00:00:00"])
-  expect align_lossy(steps, :no_leap, :label) fails :step_not_later(1)
+  expect align_lossy(steps, :no_leap, :label, fill: false) fails :step_not_later(1)
 }
 
 test "a step in another calendar is refused as that, whatever its label" {
   steps = axis(:no_leap, ["2001-01-02"]) + axis(:day_360, [each("2001-01-03", "2001-01-01")])
-  expect align_lossy(steps, each(Calendar.all), :label) fails :step_in_another_calendar(1)
+  expect align_lossy(
+    steps,
+    each(Calendar.all),
+    :label,
+    fill: false,
+  ) fails :step_in_another_calendar(1)
 }
 
 test "the first bad step is the one that's reported, whichever way it's bad" {
   (early, late) = (axis(:no_leap, ["2001-01-01"]), axis(:no_leap, ["2001-01-02"]))
   other = axis(:day_360, ["2001-01-03"])
-  expect align_lossy(late + early + other, :no_leap, :label) fails :step_not_later(1)
+  expect align_lossy(late + early + other, :no_leap, :label, fill: false) fails :step_not_later(1)
   expect align_lossy(
     early + late + other + other,
     :no_leap,
     :label,
+    fill: false,
   ) fails :step_in_another_calendar(2)
 }

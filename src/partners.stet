@@ -39,3 +39,17 @@ pub fn partner(date: Date, to: Calendar, pairing: Pairing) -> Date? {
 fn place_of_noon(place: Int, length: Int, new_length: Int) -> Int {
   (2 * place + 1) * new_length / (2 * length)
 }
+
+// Returns the days that directly follow a date and have no partner in the other calendar.
+pub fn unpaired_days_after(date: Date, other: Calendar, pairing: Pairing) -> List<Date> {
+  var days = List<Date>()
+
+  // January 1 always has a partner, so there's no need to look beyond the year's end.
+  for days_passed in date.day_of_year()..date.calendar.days_in_year(date.year) {
+    day = Date.in_year(date.calendar, date.year, days_passed)
+    if partner(day, other, pairing) is not none { break }
+    days.push(day)
+  }
+
+  days
+}

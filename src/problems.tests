@@ -80,8 +80,8 @@ test "a count that can't be written or read says why" {
 test "a step that's refused is named by its position" {
   step = Timestamp.parse(:no_leap, "1850-01-01")
   other = Timestamp.parse(:day_360, "1850-01-02")
-  expect message_of(() => modelcal.align_lossy([step, step], :no_leap, :label))
+  expect message_of(() => modelcal.align_lossy([step, step], :no_leap, :label, fill: false))
     == "the step at position 1 isn't later than the step before it"
-  expect message_of(() => modelcal.align_lossy([step, other], :no_leap, :label))
+  expect message_of(() => modelcal.align_lossy([step, other], :no_leap, :label, fill: false))
     == "the step at position 1 isn't in the same calendar as the steps before it"
 }

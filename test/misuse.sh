@@ -29,7 +29,7 @@ refused() {
 convert='{ modelcal.convert_lossy(dates, :no_leap, :label).dates }'
 accepted "pub fn f(dates: [Date]) -> List<Date> uses modelcal.convert_lossy $convert"
 refused missing-uses "pub fn f(dates: [Date]) -> List<Date> uses nothing $convert"
-align='{ modelcal.align_lossy(steps, :no_leap, :label).steps.size }'
+align='{ modelcal.align_lossy(steps, :no_leap, :label, fill: true).steps.size }'
 accepted "pub fn f(steps: [Timestamp]) -> Int uses modelcal.align_lossy $align"
 refused missing-uses "pub fn f(steps: [Timestamp]) -> Int uses nothing $align"
 refused missing-uses "pub fn f(steps: [Timestamp]) -> Int uses modelcal.convert_lossy $align"
