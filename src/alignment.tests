@@ -1,3 +1,4 @@
+import random
 import ./calendars { max_year }
 
 fn axis(calendar: Calendar, times: [Str]) -> List<Timestamp> {
@@ -181,4 +182,109 @@ test "the first bad step is the one that's reported, whichever way it's bad" {
     :label,
     fill: false,
   ) fails :step_in_another_calendar(2)
+}
+
+// A slow model, written from the rules. It finds a partner by searching the whole year, and walks
+// through every day of the new calendar.
+
+fn model_pairs(a: Date, b: Date, pairing: Pairing) -> Bool {
+  if pairing is :label or (a.calendar is :day_360) == (b.calendar is :day_360) {
+    return a.label() == b.label()
+  }
+
+  (short, long) = if a.calendar is :day_360 { (a, b) } else { (b, a) }
+  noon = (F64(short.day_of_year()) - 0.5) / 360.0 * F64(long.calendar.days_in_year(long.year))
+  a.year == b.year and F64(long.day_of_year() - 1) <= noon < F64(long.day_of_year())
+}
+
+fn model_align(steps: [Timestamp], to: Calendar, pairing: Pairing, fill: Bool) -> Alignment {
+  var model = Alignment { steps: [], dropped: [], shifts: [], invented: [] }
+  first = steps.first() else return model
+  var last_kept = List<Size>()
+  for year in first.date.year..=steps[steps.size - 1].date.year + 1 {
+    old_days = every_noon(first.date.calendar, year, year).map(noon => noon.date)
+    for date in every_noon(to, year, year).map(noon => noon.date) {
+      old_day = old_days.first_where(day => model_pairs(day, date, pairing))
+      if old_day is some(before) {
+        last_kept.clear()
+        for index, step in steps {
+          if step.date != before { continue }
+          last_kept.push(index)
+          if before.label() != date.label() {
+            model.shifts.push(Shift { index, before, after: date })
+          }
+        }
+      } else if not last_kept.is_empty() {
+        model.invented.push(date)
+      }
+
+      if old_day is none and not fill { continue }
+      for source in last_kept {
+        model.steps.push(NewStep {
+          time: Timestamp { ..steps[source], date },
+          source,
+          is_copy: old_day is none,
+        })
+      }
+    }
+  }
+
+  for index, time in steps {
+    if not model.steps.any(step => step.source == index) {
+      model.dropped.push(DroppedStep { index, time })
+    }
+  }
+
+  model
+}
+
+// From one second to a few days, so that an axis has several steps in some days and none in others.
+fn uneven_axis(calendar: Calendar, year: Int, seed: u64) -> List<Timestamp> {
+  gaps = [1, 3599, 21_600, 21_600, 43_200, 86_400, 86_400, 200_000]
+  var rng = random.new(seed), steps = List<Timestamp>()
+  var time = Timestamp { date: Date.new(calendar, year, 1, 1).plus_days(rng.below(360)) }
+  for _ in 0..rng.below(400) {
+    steps.push(time)
+    time = time.plus_seconds(gaps[rng.below(gaps.size)])
+  }
+
+  steps
+}
+
+test "an uneven axis lines up as in the slow model" (
+  from: Calendar,
+  to: Calendar,
+  pairing: Pairing,
+  fill: Bool,
+  year: i16,
+  seed: u64,
+) {
+  steps = uneven_axis(from, year, seed)
+  expect align_lossy(steps, to, pairing, fill) == model_align(steps, to, pairing, fill)
+}
+
+test "every day of a common and a leap year lines up as in the slow model" {
+  (from, to, pairing) = (each(Calendar.all), each(Calendar.all), each(Pairing.all))
+  steps = every_noon(from, 1999, 2000)
+  expect align_lossy(steps, to, pairing, fill: true) == model_align(steps, to, pairing, fill: true)
+}
+
+test "lining an unfilled axis up back again gives the steps that were kept" (year: i16, seed: u64) {
+  (from, to, pairing) = (each(Calendar.all), each(Calendar.all), each(Pairing.all))
+  steps = uneven_axis(from, year, seed)
+  there = align_lossy(steps, to, pairing, fill: false)
+  back = align_lossy(there.times(), from, pairing, fill: false)
+  expect back.times() == there.steps.map(step => steps[step.source])
+}
+
+fn thrice_daily(calendar: Calendar, first_year: Int, last_year: Int) -> List<Timestamp> {
+  every_noon(calendar, first_year, last_year)
+    .flat_map(noon => [noon.plus_seconds(-43_200), noon, noon.plus_seconds(43_199)])
+}
+
+test "with filling, whole years become those whole years" {
+  (from, to, pairing) = (each(Calendar.all), each(Calendar.all), each(Pairing.all))
+  (first_year, last_year) = each((-1, 0), (1899, 1900))
+  expect align_lossy(thrice_daily(from, first_year, last_year), to, pairing, fill: true).times()
+    == thrice_daily(to, first_year, last_year)
 }
