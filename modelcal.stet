@@ -5,13 +5,16 @@ pub module
 must be proved
 must not panic
 
-part src/alignment, src/conversion
+part src/alignment, src/alignment_lemmas, src/alignment_rules, src/conversion
 
 import ./src/calendars { month_length }
-import ./src/dates { has_day_number }
-import ./src/partners { partner, unpaired_days_after }
+import ./src/dates { day_number_names_one_date, has_day_number }
+import ./src/partners {
+  are_partners, has_partner, is_in_gap_after, partner, partners_keep_their_order,
+  unpaired_days_after,
+}
 import ./src/problems
-import ./src/timestamps
+import ./src/timestamps { second_number }
 import ./src/units
 
 pub type Calendar = calendars.Calendar

@@ -2,6 +2,7 @@
 
 import ./modelcal { Calendar, Date, Keep, Timestamp, Unit, Units }
 import ./src/calendars { month_length }
+import ./src/dates { day_number_names_one_date }
 import ./src/syntax
 import ./src/units { nearest_seconds, unit_length }
 
@@ -205,12 +206,6 @@ pub proof fn conversion_keeps_the_order(
   }
 
   later_date_has_larger_day_number(series[i], series[j])
-}
-
-proof fn day_number_names_one_date(date: Date) {
-  claim every other: Date {
-    if other.calendar == date.calendar and other.day_number() == date.day_number() { other == date }
-  }
 }
 
 spec fn is_earlier(a: Date, b: Date) -> Bool {

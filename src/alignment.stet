@@ -32,6 +32,40 @@ pub restricted fn align_lossy(
 ) -> Alignment fails Problem {
   weakens "Days may be dropped or invented: steps can be left out, shift, be copied, or have a new gap between them."
 
+  claim succeeds == is_axis(steps)
+  claim if fails :step_in_another_calendar(at) {
+    0 < at < steps.size
+      and is_axis(steps[..at])
+      and steps[at].date.calendar != steps[0].date.calendar
+  }
+
+  claim if fails :step_not_later(at) {
+    0 < at < steps.size
+      and is_axis(steps[..at])
+      and steps[at].date.calendar == steps[0].date.calendar
+      and second_number(steps[at]) <= second_number(steps[at - 1])
+  }
+
+  claim if fails { fails :step_in_another_calendar(_) | :step_not_later(_) }
+  claim if succeeds { keeps_the_paired_steps(steps, result.steps, to, pairing) }
+  claim if succeeds {
+    reports_the_dropped_steps(steps, result.dropped, to, pairing)
+  }
+
+  claim if succeeds {
+    reports_the_shifted_steps(steps, result.steps, result.shifts)
+  }
+
+  claim if succeeds { runs_forward(result.steps, to) }
+  claim if succeeds {
+    reports_the_invented_days(steps, result.invented, to, pairing)
+  }
+
+  claim if succeeds and fill { fills_the_invented_days(steps, result.steps, to, pairing) }
+  claim if succeeds and not fill {
+    every new in result.steps { not new.is_copy }
+  }
+
   check_axis(steps)
   first = steps.first() else return Alignment { steps: [], dropped: [], shifts: [], invented: [] }
   from = first.date.calendar
@@ -45,7 +79,25 @@ pub restricted fn align_lossy(
 }
 
 fn check_axis(steps: [Timestamp]) fails Problem {
+  claim succeeds == is_axis(steps)
+  claim if fails :step_in_another_calendar(at) {
+    0 < at < steps.size
+      and is_axis(steps[..at])
+      and steps[at].date.calendar != steps[0].date.calendar
+  }
+
+  claim if fails :step_not_later(at) {
+    0 < at < steps.size
+      and is_axis(steps[..at])
+      and steps[at].date.calendar == steps[0].date.calendar
+      and second_number(steps[at]) <= second_number(steps[at - 1])
+  }
+
+  claim if fails { fails :step_in_another_calendar(_) | :step_not_later(_) }
+
   for index in 1..steps.size {
+    invariant steps.is_empty() or is_axis(steps[..index])
+
     if steps[index].date.calendar != steps[0].date.calendar {
       fail :step_in_another_calendar(index)
     }
@@ -55,17 +107,56 @@ fn check_axis(steps: [Timestamp]) fails Problem {
 }
 
 fn kept_steps(steps: [Timestamp], to: Calendar, pairing: Pairing) -> List<NewStep> {
+  proved require is_axis(steps)
+
+  claim keeps_the_paired_steps(steps, result, to, pairing)
+  claim every step in result { not step.is_copy }
+  claim every j in 0..result.size {
+    every i in 0..j { result[i].source < result[j].source }
+  }
+
+  claim runs_forward(result, to)
+
   var kept = List<NewStep>()
   for source, step in steps {
+    invariant every new in kept {
+      new.source < source and not new.is_copy and is_moved(steps[new.source], new.time, to, pairing)
+    }
+
+    invariant every i in 0..source {
+      if has_partner(steps[i].date, to, pairing) {
+        any new in kept { new.source == i }
+      }
+    }
+
+    invariant every j in 0..kept.size {
+      every i in 0..j { kept[i].source < kept[j].source }
+    }
+
     if partner(step.date, to, pairing) is some(date) {
       kept.push(NewStep { time: Timestamp { ..step, date }, source, is_copy: false })
     }
+  }
+
+  prove every j in 0..kept.size {
+    every i in 0..j { second_number(kept[i].time) < second_number(kept[j].time) }
+  } by {
+    moving_keeps_the_order(
+      steps[kept[i].source],
+      steps[kept[j].source],
+      kept[i].time,
+      kept[j].time,
+      to,
+      pairing,
+    )
   }
 
   kept
 }
 
 fn dropped_steps(steps: [Timestamp], to: Calendar, pairing: Pairing) -> List<DroppedStep> {
+  claim reports_the_dropped_steps(steps, result, to, pairing)
+
   var dropped = List<DroppedStep>()
   for index, time in steps {
     if partner(time.date, to, pairing) is none { dropped.push(DroppedStep { index, time }) }
@@ -75,7 +166,12 @@ fn dropped_steps(steps: [Timestamp], to: Calendar, pairing: Pairing) -> List<Dro
 }
 
 fn shifted_steps(steps: [Timestamp], kept: [NewStep]) -> List<Shift> {
-  require every step in kept { step.source < steps.size }
+  proved require every step in kept { step.source < steps.size and not step.is_copy }
+  proved require every j in 0..kept.size {
+    every i in 0..j { kept[i].source < kept[j].source }
+  }
+
+  claim reports_the_shifted_steps(steps, kept, result)
 
   var shifts = List<Shift>()
   for step in kept {
@@ -87,8 +183,37 @@ fn shifted_steps(steps: [Timestamp], kept: [NewStep]) -> List<Shift> {
 }
 
 fn invented_days(kept: [NewStep], from: Calendar, pairing: Pairing) -> List<Date> {
+  proved require are_paired_in_order(kept, from, pairing)
+
+  claim every date in result {
+    any step in kept { is_in_gap_after(step.time.date, date, from, pairing) }
+  }
+
+  claim every step in kept {
+    every date: Date {
+      if is_in_gap_after(step.time.date, date, from, pairing) { result.has(date) }
+    }
+  }
+
+  claim are_in_order(result)
+
+  days = kept.chunks_by(step => step.time.date)
+  proof chunks_are_days(kept)
   var invented = List<Date>()
-  for day in kept.chunks_by(step => step.time.date) {
+  for at, day in days {
+    invariant every date in invented {
+      any i in 0..at { is_in_gap_after(days[i][0].time.date, date, from, pairing) }
+    }
+
+    invariant every i in 0..at {
+      every date: Date {
+        if is_in_gap_after(days[i][0].time.date, date, from, pairing) { invented.has(date) }
+      }
+    }
+
+    invariant are_in_order(invented)
+
+    prove every date in invented { date.day_number() < day[0].time.date.day_number() }
     invented.append(unpaired_days_after(day[0].time.date, from, pairing))
   }
 
@@ -96,14 +221,61 @@ fn invented_days(kept: [NewStep], from: Calendar, pairing: Pairing) -> List<Date
 }
 
 fn with_copies(kept: [NewStep], from: Calendar, pairing: Pairing) -> List<NewStep> {
+  proved require are_paired_in_order(kept, from, pairing)
+
+  claim has_the_copies(kept, result, from, pairing)
+  claim is_in_order(result)
+
+  days = kept.chunks_by(step => step.time.date)
+  proof chunks_are_days(kept)
   var steps = List<NewStep>()
-  for day in kept.chunks_by(step => step.time.date) {
-    steps.extend(day)
-    for date in unpaired_days_after(day[0].time.date, from, pairing) {
-      for step in day {
-        steps.push(NewStep { ..step, time: Timestamp { ..step.time, date }, is_copy: true })
+  for at, day in days {
+    invariant every new in steps {
+      any i in 0..at {
+        new.time.date == days[i][0].time.date
+          or is_in_gap_after(days[i][0].time.date, new.time.date, from, pairing)
       }
     }
+
+    invariant every new in steps { is_kept_or_copied(new, kept, from, pairing) }
+    invariant every i in 0..at {
+      every step in days[i] { is_filled_from(step, steps, from, pairing) }
+    }
+
+    invariant is_in_order(steps)
+
+    prove every new in steps { new.time.date.day_number() < day[0].time.date.day_number() }
+    steps.append(day_with_copies(day, from, pairing))
+  }
+
+  steps
+}
+
+fn day_with_copies(day: [NewStep], from: Calendar, pairing: Pairing) -> List<NewStep> {
+  proved require is_one_day(day)
+
+  claim has_the_copies(day, result, from, pairing)
+  claim is_in_order(result)
+
+  var steps = copy day
+  dates = unpaired_days_after(day[0].time.date, from, pairing)
+  for at, date in dates {
+    invariant every new in steps {
+      is_kept_or_copied(new, day, from, pairing)
+        and new.time.date.day_number() <= day[0].time.date.day_number() + at
+    }
+
+    invariant every step in day {
+      steps.has(step) and every i in 0..at { steps.has(copy_on(step, dates[i])) }
+    }
+
+    invariant is_in_order(steps)
+
+    steps.append(day.map(step => NewStep {
+      ..step,
+      time: Timestamp { ..step.time, date },
+      is_copy: true,
+    }))
   }
 
   steps

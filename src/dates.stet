@@ -85,6 +85,9 @@ pub fn Date.from_day_number(calendar: Calendar, day_number: Int) -> Date fails P
 internal fn Date.in_year(calendar: Calendar, year: Year, days_passed: Int) -> Date {
   require 0 <= days_passed < calendar.days_in_year(year)
 
+  claim result.calendar == calendar and result.year == year
+  claim result.day_of_year() == days_passed + 1
+
   month = calendar.month_of(year, days_passed)
   Date { calendar, year, month, day: days_passed - calendar.days_before_month(year, month) + 1 }
 }
@@ -119,4 +122,21 @@ pub fn Date.days_until(self, other: Date) -> Int fails Problem {
 // Whether a day number falls within the range of Year.
 pub spec fn has_day_number(calendar: Calendar, day_number: Int) -> Bool {
   calendar.days_before_year(-max_year) <= day_number < calendar.days_before_year(max_year + 1)
+}
+
+pub proof fn day_numbers_are_in_order(a: Date, b: Date) {
+  require a.calendar == b.calendar
+
+  claim if a.year < b.year { a.day_number() < b.day_number() }
+  claim if a.year > b.year { a.day_number() > b.day_number() }
+  claim if a.year == b.year and a.month < b.month { a.day_of_year() < b.day_of_year() }
+  claim if a.year == b.year and a.month > b.month { a.day_of_year() > b.day_of_year() }
+}
+
+pub proof fn day_number_names_one_date(date: Date) {
+  claim every other: Date {
+    if other.calendar == date.calendar and other.day_number() == date.day_number() { other == date }
+  } by {
+    day_numbers_are_in_order(date, other)
+  }
 }

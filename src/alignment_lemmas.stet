@@ -1,0 +1,97 @@
+// The definitions and lemmas that only the proofs in alignment.stet need.
+
+part of modelcal
+
+spec fn are_paired_in_order(kept: [NewStep], from: Calendar, pairing: Pairing) -> Bool {
+  is_in_order(kept) and every step in kept {
+    step.time.date.calendar == kept[0].time.date.calendar
+      and has_partner(step.time.date, from, pairing)
+  }
+}
+
+spec fn copy_on(step: NewStep, date: Date) -> NewStep {
+  NewStep { ..step, time: Timestamp { ..step.time, date }, is_copy: true }
+}
+
+spec fn is_kept_or_copied(new: NewStep, kept: [NewStep], from: Calendar, pairing: Pairing) -> Bool {
+  any step in kept {
+    new == step
+      or (is_in_gap_after(step.time.date, new.time.date, from, pairing)
+        and new == copy_on(step, new.time.date))
+  }
+}
+
+spec fn is_filled_from(step: NewStep, steps: [NewStep], from: Calendar, pairing: Pairing) -> Bool {
+  steps.has(step) and every date: Date {
+    if is_in_gap_after(step.time.date, date, from, pairing) { steps.has(copy_on(step, date)) }
+  }
+}
+
+spec fn has_the_copies(
+  kept: [NewStep],
+  steps: [NewStep],
+  from: Calendar,
+  pairing: Pairing,
+) -> Bool {
+  (every new in steps { is_kept_or_copied(new, kept, from, pairing) })
+    and every step in kept { is_filled_from(step, steps, from, pairing) }
+}
+
+spec fn is_one_day(day: [NewStep]) -> Bool {
+  day.size > 0 and is_in_order(day) and every step in day { step.time.date == day[0].time.date }
+}
+
+proof fn moving_keeps_the_order(
+  a: Timestamp,
+  b: Timestamp,
+  new_a: Timestamp,
+  new_b: Timestamp,
+  to: Calendar,
+  pairing: Pairing,
+) {
+  require a.date.calendar == b.date.calendar, second_number(a) < second_number(b)
+  require is_moved(a, new_a, to, pairing), is_moved(b, new_b, to, pairing)
+
+  claim second_number(new_a) < second_number(new_b)
+
+  partners_keep_their_order(a.date, b.date, new_a.date, new_b.date, pairing)
+  partners_keep_their_order(b.date, a.date, new_b.date, new_a.date, pairing)
+}
+
+proof fn chunks_are_days(kept: [NewStep]) {
+  require is_in_order(kept),
+    every step in kept { step.time.date.calendar == kept[0].time.date.calendar }
+  decreases kept.size
+
+  spec days = kept.chunks_by(step => step.time.date)
+
+  claim every day in days {
+    is_one_day(day) and every step in day { kept.has(step) }
+  }
+
+  claim every step in kept {
+    any day in days { day.has(step) }
+  }
+
+  claim every j in 0..days.size {
+    every i in 0..j {
+      days[i][0].time.date.day_number() < days[j][0].time.date.day_number()
+    }
+  }
+
+  if kept.size > 0 {
+    end = days[0].size
+    prove days[0] == kept[..end]
+    prove days[1..] == kept[end..].chunks_by(step => step.time.date)
+    chunks_are_days(kept[end..])
+    prove is_one_day(days[0])
+    if end < kept.size {
+      prove kept[end].time.date != kept[0].time.date
+      day_number_names_one_date(kept[0].time.date)
+      prove kept[0].time.date.day_number() < kept[end].time.date.day_number()
+      prove every step in kept[end..] {
+        kept[0].time.date.day_number() < step.time.date.day_number()
+      }
+    }
+  }
+}
