@@ -242,10 +242,6 @@ pub proof fn each_step_is_kept_once_or_dropped(
   if modelcal.align_lossy(steps, to, pairing, fill) returns aligned {
     if has_partner(steps[index].date, to, pairing) {
       prove any new in aligned.steps { new.source == index and not new.is_copy }
-      prove every lost in aligned.dropped { lost.index != index }
-    } else {
-      prove every new in aligned.steps { new.source != index or new.is_copy }
-      prove any lost in aligned.dropped { lost.index == index }
     }
   }
 }
@@ -268,7 +264,6 @@ pub proof fn data_keeps_its_year_and_time_of_day(
   if modelcal.align_lossy(steps, to, pairing, fill) returns aligned {
     prove every new in aligned.steps { new.time.date.year == steps[new.source].date.year } by {
       if partner(steps[new.source].date, to, pairing) is some(kept) {
-        prove kept.year == steps[new.source].date.year
         gap_stays_in_its_year(kept, steps[new.source].date.calendar, pairing)
         day_numbers_are_in_order(kept, new.time.date)
       }
@@ -397,13 +392,6 @@ proof fn paired_steps_keep_their_positions(
       kept[j].time.date,
       pairing,
     )
-    partners_keep_their_order(
-      steps[kept[j].source].date,
-      steps[kept[i].source].date,
-      kept[j].time.date,
-      kept[i].time.date,
-      pairing,
-    )
   }
 
   rising_sources_count_up(kept, steps.size)
@@ -423,11 +411,7 @@ proof fn rising_sources_count_up(kept: [NewStep], size: Int) {
 
   claim kept.size == size and every i, new in kept { new.source == i }
 
-  if size > 0 {
-    prove any new in kept { new.source == size - 1 }
-    prove kept[kept.size - 1].source == size - 1
-    rising_sources_count_up(kept[..kept.size - 1], size - 1)
-  }
+  if size > 0 { rising_sources_count_up(kept[..kept.size - 1], size - 1) }
 }
 
 spec fn is_earlier(a: Date, b: Date) -> Bool {

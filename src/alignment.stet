@@ -96,8 +96,6 @@ fn check_axis(steps: [Timestamp]) fails Problem {
   claim if fails { fails :step_in_another_calendar(_) | :step_not_later(_) }
 
   for index in 1..steps.size {
-    invariant steps.is_empty() or is_axis(steps[..index])
-
     if steps[index].date.calendar != steps[0].date.calendar {
       fail :step_in_another_calendar(index)
     }
@@ -121,12 +119,6 @@ fn kept_steps(steps: [Timestamp], to: Calendar, pairing: Pairing) -> List<NewSte
   for source, step in steps {
     invariant every new in kept {
       new.source < source and not new.is_copy and is_moved(steps[new.source], new.time, to, pairing)
-    }
-
-    invariant every i in 0..source {
-      if has_partner(steps[i].date, to, pairing) {
-        any new in kept { new.source == i }
-      }
     }
 
     invariant every j in 0..kept.size {

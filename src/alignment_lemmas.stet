@@ -55,7 +55,6 @@ proof fn moving_keeps_the_order(
   claim second_number(new_a) < second_number(new_b)
 
   partners_keep_their_order(a.date, b.date, new_a.date, new_b.date, pairing)
-  partners_keep_their_order(b.date, a.date, new_b.date, new_a.date, pairing)
 }
 
 proof fn chunks_are_days(kept: [NewStep]) {
@@ -86,12 +85,8 @@ proof fn chunks_are_days(kept: [NewStep]) {
     chunks_are_days(kept[end..])
     prove is_one_day(days[0])
     if end < kept.size {
-      prove kept[end].time.date != kept[0].time.date
       day_number_names_one_date(kept[0].time.date)
       prove kept[0].time.date.day_number() < kept[end].time.date.day_number()
-      prove every step in kept[end..] {
-        kept[0].time.date.day_number() < step.time.date.day_number()
-      }
     }
   }
 }

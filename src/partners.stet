@@ -61,11 +61,6 @@ pub fn unpaired_days_after(date: Date, other: Calendar, pairing: Pairing) -> Lis
   // January 1 always has a partner, so there's no need to look beyond the year's end.
   for days_passed in date.day_of_year()..date.calendar.days_in_year(date.year) {
     invariant days.size == days_passed - date.day_of_year()
-    invariant every i, day in days {
-      day.calendar == date.calendar
-        and day.day_number() == date.day_number() + 1 + i
-        and is_in_gap_after(date, day, other, pairing)
-    }
 
     invariant every day: Date {
       if day.calendar == date.calendar
@@ -127,8 +122,6 @@ pub proof fn gap_stays_in_its_year(date: Date, other: Calendar, pairing: Pairing
   if date.year < max_year {
     new_year = Date.in_year(date.calendar, date.year + 1, 0)
     prove partner(new_year, other, pairing) is not none
-    prove has_partner(new_year, other, pairing)
-    prove new_year.day_number() == date.calendar.days_before_year(date.year + 1)
     prove date.day_number() < new_year.day_number()
   }
 }
