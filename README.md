@@ -2,8 +2,9 @@
 
 Date arithmetic in the calendars of climate models, as a Stet package. It reads time units such as
 `days since 1850-01-01`, adds and subtracts days and months, counts the days between dates and
-prints the results. Moving dates to another calendar drops or invents days, so that has one marked
-function of its own, which reports every date that it shifted.
+prints the results. Moving dates to another calendar drops or invents days, so that has two marked
+functions of its own. One converts dates, and the other lines up a run's whole time axis. Both
+report every date that they shifted.
 
 | Calendar | Names in a file | Days in a year |
 |-|-|-|
@@ -67,10 +68,81 @@ unless the units have a zone's offset. `units.epoch` is in UTC, so `1850-01-01 0
 on the last day of 1849, and counting from there can leave every date a day out.
 
 It converts dates, and knows nothing of their times. If several steps a day land on one date, as
-February 28, 29 and 30 may, their times of day repeat and run backward. Use the shifts to find them.
+February 28, 29 and 30 may, their times of day repeat and run backward. To compare runs step by
+step, line up the axis instead.
 
-It's a `restricted` function, so a function's `uses` list has to name it, and a program can ban it
-with `nobody may use climate/modelcal.convert_lossy` in its limits.
+## Lining up a time axis
+`align_lossy(steps, to, pairing, fill)` takes a run's timestamps to another calendar, and says which
+step's data goes with each new one. This is the whole job, from a file's counts to new ones:
+
+```stet
+import climate/modelcal { Calendar, Units }
+
+fn main() {
+  // These come from the file.
+  calendar = Calendar.parse("360_day")
+  units_text = "days since 1850-01-01"
+  counts = [28.5, 29.5, 30.5]
+  temperatures = [271.3, 272.8, 270.1]
+
+  units = Units.parse(calendar, units_text)
+  steps = counts.map(count => units.decode_rounded(count))
+  aligned = modelcal.align_lossy(steps, :proleptic_gregorian, :label, fill: true)
+
+  new_units = Units.parse(:proleptic_gregorian, units_text)
+  new_counts = aligned.steps.map(step => new_units.encode_rounded(step.time))
+  new_temperatures = aligned.steps.map(step => temperatures[step.source])
+  Console.print("{new_counts}")  // [28.5, 29.5, 30.5, 31.5]
+  Console.print("{new_temperatures}")  // [271.3, 272.8, 272.8, 270.1]
+
+  for step in aligned.dropped { Console.print("dropped {step.time}") }
+  for shift in aligned.shifts { Console.print("{shift.before} became {shift.after}") }
+  for date in aligned.invented { Console.print("invented {date}") }  // invented 1850-01-31
+}
+```
+
+The new units can have any epoch, and need another if the new calendar lacks the file's. For counts
+that are integers, use `decode` and `encode`.
+
+A day has at most one partner in the other calendar, in the same year. Days begin at midnight UTC,
+even if the file's units have a zone.
+
+- `:label` pairs the days that have the same month and day. Nothing is clamped.
+- `:place_in_year` stretches the 360-day year to the other year's length, and pairs each of its days
+  with the day in which its noon then falls. The five or six days left over are the same in both
+  directions. Unless exactly one of the two calendars is `360_day`, it's the same as `:label`.
+
+A step moves to its day's partner and keeps its time of day. If its day has none, it's dropped.
+
+A day of the new calendar with no partner is *invented* if it directly follows a day with a kept
+step, or another invented day, even at the end of the axis. Without filling, it stays empty. With
+filling, it gets a copy of every step of the last kept day before it, at the same times of day. A
+hole that the input already had is neither reported nor filled.
+
+**Filling is meant for daily or finer steps.** A monthly mean that's stamped on the 30th would be
+copied to the 31st like any other step.
+
+The answer has four lists, each in order. Positions count from 0.
+
+| List | What it holds | Fields |
+|-|-|-|
+| `steps` | The new steps | `time`, `source`, which is the position of the input step whose data it takes, and `is_copy` |
+| `dropped` | The steps that were dropped | `index`, which is its position, and `time` |
+| `shifts` | The kept steps whose year, month or day changed, and no copies | `index`, and the dates `before` and `after` |
+| `invented` | The invented days, whether or not they were filled | Each is a `Date` |
+
+The call fails with `:step_in_another_calendar(position)` or `:step_not_later(position)` at the first
+step that isn't in the first one's calendar, or isn't later than the one before it. An empty axis
+gives an empty answer, and one that's already in the new calendar comes back unchanged.
+
+## Banning the lossy functions
+Both are `restricted`, so a function's `uses` list has to name each one that it calls. A program can
+ban both in its package.stet. Banning one doesn't ban the other.
+
+```
+limits src/main.stet
+  nobody may use climate/modelcal.convert_lossy, climate/modelcal.align_lossy
+```
 
 ## What's proved
 These hold in all four calendars, for every date in the range of years.
@@ -86,6 +158,14 @@ These hold in all four calendars, for every date in the range of years.
 - A whole count decodes to exactly that many units after the epoch, and encodes back to itself.
 - A conversion keeps the label or the day count as described above, and never makes two dates of
   one calendar change places. It reports exactly the dates that shifted.
+- Lining up an axis fails just when a step is in another calendar or isn't later than the one before
+  it, and gives the first such position. Otherwise it pairs, moves, drops, invents and fills as
+  described above, and reports exactly the dropped steps, shifts, copies and invented days, in order.
+- When an axis is lined up, each step is either kept once or reported as dropped, and the new steps
+  run strictly forward. No data moves to another year or time of day. With filling, a time of day
+  that's on every day of a year is on every day of that year in the new calendar.
+- Lining an axis up without filling, and the result back in the same way, gives exactly the steps
+  that were kept. An axis that's already in the new calendar comes back unchanged.
 - The text that's printed for a calendar, a date, a timestamp or units reads back as the same value.
   A printed date that's read as a timestamp gives that day's midnight.
 - Text with a fraction of a second other than zero is never accepted as a timestamp.
@@ -106,10 +186,13 @@ These are only tested:
 - That half a second rounds away from the epoch, and that a whole float decodes exactly however
   large it is.
 - That Gregorian dates agree with the standard library's.
+- That lining up is quick, both for 165 years of hourly steps, which take seconds at most, and for a
+  few steps that are far apart.
 
 The compiler refuses code that sets a date's `calendar`, compares dates with `<`, or leaves
-`convert_lossy` out of a `uses` list. test/misuse.sh checks that it still does. But a day number, a
-count or a date's text doesn't carry its calendar, so nothing stops you from reading it in another.
+`convert_lossy` or `align_lossy` out of a `uses` list. test/misuse.sh checks that it still does. But
+a day number, a count or a date's text doesn't carry its calendar, so nothing stops you from reading
+it in another.
 
 The month that you pass to `days_in_month`, and the time of day in a `Timestamp` that you build
 yourself, are checked at run time, and your code panics if they're out of range.

@@ -133,6 +133,17 @@ test "a daily 360-day run from 1850 to 2014 is filled to every Gregorian day" {
   expect (aligned.dropped.size, aligned.shifts.size, aligned.invented.size) == counts
 }
 
+test "a file's counts become counts in the new calendar with their data, as README.md shows" {
+  text = "days since 1850-01-01"
+  (units, new_units) = (Units.parse(:day_360, text), Units.parse(:proleptic_gregorian, text))
+  temperatures = [271.3, 272.8, 270.1]
+  steps = [28.5, 29.5, 30.5].map(count => units.decode_rounded(count))
+  aligned = align_lossy(steps, :proleptic_gregorian, :label, fill: true)
+  expect aligned.steps.map(step => new_units.encode_rounded(step.time)) == [28.5, 29.5, 30.5, 31.5]
+  expect aligned.steps.map(step => temperatures[step.source]) == [271.3, 272.8, 272.8, 270.1]
+  expect aligned.invented_text() == ["1850-01-31"]
+}
+
 test "an empty axis gives an empty answer" {
   expect align_lossy([], each(Calendar.all), each(Pairing.all), each(false, true))
     == Alignment { steps: [], dropped: [], shifts: [], invented: [] }
