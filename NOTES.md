@@ -6,7 +6,8 @@ None.
 ## What must always hold
 1. A date that I turn into a day count and back is the same date, in every calendar.
 2. If I add n days and then subtract n days, I'm back at the date that I started from.
-3. I never get a date that my calendar lacks. The day of the year is between 1 and the year's length.
+3. I never get a date that my calendar lacks. The day of the year is between 1 and the year's
+  length.
 4. Within one calendar, a later date has a larger day count, and the next day's is larger by one.
 5. Adding months lands in the right month, and tells me whenever it had to clamp the day.
 6. My dates never change calendar, or get counted against another calendar's, unless I call one of
@@ -38,8 +39,8 @@ None.
 - `decode_rounded` rounds half a second away from the epoch.
 - `encode_rounded` fails if no float would read back as the same second. That never happens within
   100 million years of the epoch.
-- Keeping the day count fails if the epoch isn't in the dates' calendar, or if the new calendar lacks
-  its label. If one date can't be converted, the whole call fails. An empty list never does.
+- Keeping the day count fails if the epoch isn't in the dates' calendar, or if the new calendar
+  lacks its label. If one date can't be converted, the whole call fails. An empty list never does.
 - Lining up an axis checks its steps even if they're already in the new calendar, and checks those
   that it would drop. A step in another calendar than the first is reported as that, whatever its
   label.

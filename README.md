@@ -131,9 +131,9 @@ The answer has four lists, each in order. Positions count from 0.
 | `shifts` | The kept steps whose year, month or day changed, and no copies | `index`, and the dates `before` and `after` |
 | `invented` | The invented days, whether or not they were filled | Each is a `Date` |
 
-The call fails with `:step_in_another_calendar(position)` or `:step_not_later(position)` at the first
-step that isn't in the first one's calendar, or isn't later than the one before it. An empty axis
-gives an empty answer, and one that's already in the new calendar comes back unchanged.
+The call fails with `:step_in_another_calendar(position)` or `:step_not_later(position)` at the
+first step that isn't in the first one's calendar, or isn't later than the one before it. An empty
+axis gives an empty answer, and one that's already in the new calendar comes back unchanged.
 
 ## Banning the lossy functions
 Both are `restricted`, so a function's `uses` list has to name each one that it calls. A program can
@@ -160,7 +160,8 @@ These hold in all four calendars, for every date in the range of years.
   one calendar change places. It reports exactly the dates that shifted.
 - Lining up an axis fails just when a step is in another calendar or isn't later than the one before
   it, and gives the first such position. Otherwise it pairs, moves, drops, invents and fills as
-  described above, and reports exactly the dropped steps, shifts, copies and invented days, in order.
+  described above, and reports exactly the dropped steps, shifts, copies and invented days, in
+  order.
 - When an axis is lined up, each step is either kept once or reported as dropped, and the new steps
   run strictly forward. No data moves to another year or time of day. With filling, a time of day
   that's on every day of a year is on every day of that year in the new calendar.
