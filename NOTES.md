@@ -1,7 +1,11 @@
 # Notes
 
 ## Open questions
-None.
+- What should a count of months or years decode to when its month lacks the epoch's day, as 1 does
+  in `months since 1850-01-31`? The ticket asks for a plain timestamp, which couldn't say that the
+  day was clamped, and rule 5 says that I'm always told. So for now just those counts fail, with a
+  problem that holds the clamped timestamp. A file that's stamped at each month's end meets this. To
+  decode them silently, rule 5 and SPEC.md would need an exception.
 
 ## What must always hold
 1. A date that I turn into a day count and back is the same date, in every calendar.
@@ -20,6 +24,8 @@ None.
    day become exactly those whole years in the new calendar.
 10. If I line an axis up without filling, and line the result up back again in the same way, I get
     exactly the steps that were kept.
+11. A count of months or years that I decode encodes back to the same count.
+12. With the same units, a larger count of months or years decodes to a later time.
 
 ## Other rules
 - The calendar names `standard`, `gregorian` and `julian` are refused, since in climate files they
@@ -30,15 +36,20 @@ None.
   capitals. ASCII spaces, tabs and line breaks around any text are ignored.
 - A date needs its year, month and day, and a zone's offset needs a time before it.
 - A short year is read as it's written, so `50-1-1` is in year 50.
-- The units are days, hours, minutes and seconds, their singulars, and the short forms `d`, `h`,
-  `hr`, `hrs`, `min`, `mins`, `s`, `sec` and `secs`. `months since` and `years since` are refused,
-  since readers disagree about their lengths.
+- The units are years, months, days, hours, minutes and seconds, their singulars, and the short
+  forms `d`, `h`, `hr`, `hrs`, `min`, `mins`, `s`, `sec` and `secs`.
+- A count of n months is the epoch with n calendar months added, at the same time of day, and a year
+  is twelve months. If that would clamp the day, decoding fails, and no count encodes the clamped
+  time.
+- With months or years, a zone's offset other than zero is refused, and so is a float with any
+  fraction, even one that's also outside the range of years.
 - Times are in whole seconds of UTC. A zone's offset is taken off as the text is read. Text with a
   fraction of a second other than zero, with a leap second or with 24:00 is refused.
 - `encode` fails if the time isn't a whole number of units from the epoch.
-- `decode_rounded` rounds half a second away from the epoch.
-- `encode_rounded` fails if no float would read back as the same second. That never happens within
-  100 million years of the epoch.
+- With days or shorter units, `decode_rounded` rounds half a second away from the epoch.
+- `encode_rounded` fails if no float would read back as the same second. With days or shorter units,
+  that never happens within 100 million years of the epoch. With months or years, it fails just when
+  `encode` does.
 - Keeping the day count fails if the epoch isn't in the dates' calendar, or if the new calendar
   lacks its label. If one date can't be converted, the whole call fails. An empty list never does.
 - Lining up an axis checks its steps even if they're already in the new calendar, and checks those
