@@ -1,13 +1,13 @@
 // The laws that relate several calls. This file is only here for its proofs.
 
-import ./modelcal { Calendar, Date, Keep, NewStep, Pairing, Timestamp, Unit, Units }
+import ./modelcal { Calendar, Date, Keep, NewStep, Pairing, Timestamp, Units }
 import ./src/calendars { month_length }
 import ./src/dates { day_number_names_one_date, day_numbers_are_in_order }
 import ./src/partners {
   gap_stays_in_its_year, has_partner, is_in_gap_after, partner, partners_keep_their_order,
 }
 import ./src/syntax
-import ./src/units { nearest_seconds, unit_length }
+import ./src/units { FixedUnit, has_fixed_length, nearest_seconds, unit_length }
 
 pub proof fn day_number_round_trips(date: Date) {
   claim Date.from_day_number(date.calendar, date.day_number()) == date
@@ -87,7 +87,7 @@ pub proof fn encoded_float_decodes_back(units: Units, time: Timestamp) {
 // tested. The prover allows for a rounding in each conversion between Int and F64, though those are
 // exact here.
 pub proof fn timestamp_survives_as_a_float(units: Units, time: Timestamp) {
-  require time.date.calendar == units.epoch.date.calendar
+  require has_fixed_length(units.unit), time.date.calendar == units.epoch.date.calendar
   require units.epoch.seconds_until(time).abs() <= 10_000_000 * 366 * 86_400
 
   claim units.decode_rounded(units.encode_rounded(time)) == time
@@ -97,7 +97,7 @@ pub proof fn timestamp_survives_as_a_float(units: Units, time: Timestamp) {
   day_number_names_one_date(time.date)
 }
 
-proof fn count_rounds_back(seconds: Int, unit: Unit) {
+proof fn count_rounds_back(seconds: Int, unit: FixedUnit) {
   require -10_000_000 * 366 * 86_400 <= seconds <= 10_000_000 * 366 * 86_400
 
   claim nearest_seconds(F64(seconds) / F64(unit_length(unit)), unit) == seconds

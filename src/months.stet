@@ -27,6 +27,12 @@ pub fn Date.minus_months(self, months: Int) -> Landing fails Problem {
   land_in_month(self, months_since_year_zero(self).checked_sub(months) else fail :out_of_range)
 }
 
+// Counts from this date's month to the other's, whatever their days.
+internal fn Date.months_until(self, other: Date) -> Int fails Problem {
+  if @calendar != other.calendar { fail :different_calendars(@calendar, other.calendar) }
+  months_since_year_zero(other) - months_since_year_zero(self)
+}
+
 fn months_since_year_zero(date: Date) -> Int { 12 * date.year + date.month - 1 }
 
 // Moves a date to the month that starts this many months after the start of year 0.

@@ -1,6 +1,7 @@
 // The ways in which a call can fail.
 
 import ./calendars { Calendar, max_year }
+import ./timestamps { Timestamp }
 import ./units { Unit }
 
 pub type Problem =
@@ -19,6 +20,8 @@ pub type Problem =
   | too_far_for_a_float
   | step_in_another_calendar(Size)  // The number is the step's position in its axis, from 0.
   | step_not_later(Size)
+  | would_clamp(Timestamp)  // The timestamp is the clamped one, on its month's last day.
+  | fractional_count(Unit)
 
 Problem is Shown {
   fn text(self) -> Text {
@@ -38,13 +41,18 @@ Problem is Shown {
       :not_a_timestamp(text) => "'{text}' isn't a timestamp like 1850-01-31 12:00:00"
       :fraction_of_a_second(text) => "'{text}' has a fraction of a second, which would be lost"
       :not_units(text) => "'{text}' isn't units like 'days since 1850-01-01'"
-      :unknown_unit(name) => "the unit '{name}' isn't days, hours, minutes or seconds"
+      :unknown_unit(name) =>
+        "the unit '{name}' isn't years, months, days, hours, minutes or seconds"
       :not_a_whole_number(unit) => "the time isn't a whole number of {unit.name} from the epoch"
       :not_finite => "the count isn't a finite number"
       :too_far_for_a_float => "the time is too far from the epoch for a float to hold its second"
       :step_in_another_calendar(index) =>
         "the step at position {index} isn't in the same calendar as the steps before it"
       :step_not_later(index) => "the step at position {index} isn't later than the step before it"
+      :would_clamp(time) =>
+        "the count lands in a month that lacks the epoch's day, and would be clamped to {time}"
+      :fractional_count(unit) =>
+        "the count of {unit.name} has a fraction, and readers disagree about how long that is"
     }
   }
 }

@@ -64,8 +64,8 @@ test "text that can't be read is quoted" {
     == "'1850-01-31 12:00:00.05' has a fraction of a second, which would be lost"
   expect message_of(() => Units.parse(:no_leap, "days after 1850-01-01"))
     == "'days after 1850-01-01' isn't units like 'days since 1850-01-01'"
-  expect message_of(() => Units.parse(:no_leap, "Months since 1850-01-01"))
-    == "the unit 'Months' isn't days, hours, minutes or seconds"
+  expect message_of(() => Units.parse(:no_leap, "Weeks since 1850-01-01"))
+    == "the unit 'Weeks' isn't years, months, days, hours, minutes or seconds"
 }
 
 test "a count that can't be written or read says why" {
@@ -75,6 +75,18 @@ test "a count that can't be written or read says why" {
   expect message_of(() => units.decode_rounded(F64.infinity())) == "the count isn't a finite number"
   expect message_of(() => units.encode_rounded(units.epoch.plus_seconds((1 << 60) + 1)))
     == "the time is too far from the epoch for a float to hold its second"
+}
+
+test "a count of months or years that can't be written or read says why" {
+  name = each("months", "years")
+  units = Units.parse(:proleptic_gregorian, "{name} since 2000-02-29 06:00")
+  expect message_of(() => units.encode(units.epoch.plus_seconds(60)))
+    == "the time isn't a whole number of {name} from the epoch"
+  expect message_of(() => units.decode_rounded(0.5))
+    == "the count of {name} has a fraction, and readers disagree about how long that is"
+  expect message_of(() => units.decode(12 * 25))
+    == "the count lands in a month that lacks the epoch's day, and would be clamped to "
+      + if name == "months" { "2025-02-28 06:00:00" } else { "2300-02-28 06:00:00" }
 }
 
 test "a step that's refused is named by its position" {

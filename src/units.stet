@@ -9,8 +9,10 @@ import ./timestamps { Timestamp, has_second_number, second_number }
 // An F64 holds every whole number up to this one.
 const max_exact_in_float = 1 << 53
 
-// Months and years are left out, since readers disagree about how long they are.
-pub type Unit = days | hours | minutes | seconds
+pub type Unit = days | hours | minutes | seconds | months | years
+
+// The others are calendar months and years, which have no length in seconds.
+pub type FixedUnit = Unit where it is :days | :hours | :minutes | :seconds
 
 // The epoch is in UTC, so if its text had a zone, its date may not be the one that was written.
 pub data Units { unit: Unit, epoch: Timestamp }
@@ -37,36 +39,69 @@ fn parse_unit(name: Str) -> Unit fails Problem {
     "hours" | "hour" | "hrs" | "hr" | "h" => :hours
     "minutes" | "minute" | "mins" | "min" => :minutes
     "seconds" | "second" | "secs" | "sec" | "s" => :seconds
+    "months" | "month" => :months
+    "years" | "year" => :years
     else => fail :unknown_unit(name)
   }
 }
 
-table seconds_in(unit: Unit) -> Int {
-  :days    => 86_400
-  :hours   => 3600
-  :minutes => 60
-  :seconds => 1
+table seconds_in(unit: FixedUnit) -> Int {
+  :days             => 86_400
+  :hours            => 3600
+  :minutes          => 60
+  :seconds          => 1
+  :months or :years => never
 }
 
-// Returns the timestamp that's this many units after the epoch.
-pub fn Units.decode(self, count: Int) -> Timestamp fails Problem {
-  spec target = second_number(@epoch) + count * unit_length(@unit)
+table months_in(unit: Unit) -> Int? {
+  :months                                 => 1
+  :years                                  => 12
+  :days or :hours or :minutes or :seconds => none
+}
 
-  claim succeeds == has_second_number(@epoch.date.calendar, target)
-  claim if succeeds {
-    result.date.calendar == @epoch.date.calendar and second_number(result) == target
+// Returns the timestamp that's this many units after the epoch. A count of months or years fails
+// with `:would_clamp` if it lands in a month that lacks the epoch's day.
+pub fn Units.decode(self, count: Int) -> Timestamp fails Problem {
+  claim if has_fixed_length(@unit) {
+    target = second_number(@epoch) + count * unit_length(@unit)
+    succeeds == has_second_number(@epoch.date.calendar, target)
+      and if succeeds {
+        result.date.calendar == @epoch.date.calendar and second_number(result) == target
+      }
+  }
+
+  if months_in(@unit) is some(length) {
+    return months_after(@epoch, count.checked_mul(length) else fail :out_of_range)
   }
 
   @epoch.plus_seconds(count.checked_mul(seconds_in(@unit)) else fail :out_of_range)
+}
+
+// A caller is always told when adding months clamps the day, and a Timestamp can't say so.
+fn months_after(epoch: Timestamp, months: Int) -> Timestamp fails Problem {
+  match epoch.date.plus_months(months) {
+    :exact(date) => Timestamp { ..epoch, date }
+    :clamped(date) => fail :would_clamp(Timestamp { ..epoch, date })
+  }
 }
 
 // Returns the number of units from the epoch to a timestamp. It fails unless that's a whole number.
 pub fn Units.encode(self, time: Timestamp) -> Int fails Problem {
   spec elapsed = second_number(time) - second_number(@epoch)
 
-  claim succeeds
-    == (time.date.calendar == @epoch.date.calendar and elapsed % unit_length(@unit) == 0)
-  claim if succeeds { result * unit_length(@unit) == elapsed }
+  claim if has_fixed_length(@unit) {
+    succeeds == (time.date.calendar == @epoch.date.calendar and elapsed % unit_length(@unit) == 0)
+      and if succeeds { result * unit_length(@unit) == elapsed }
+  }
+
+  if months_in(@unit) is some(length) {
+    months = @epoch.date.months_until(time.date)
+    is_whole = months % length == 0
+      and time.date.day == @epoch.date.day
+      and time == Timestamp { ..@epoch, date: time.date }
+    if not is_whole { fail :not_a_whole_number(@unit) }
+    return months / length
+  }
 
   seconds = @epoch.seconds_until(time)
   if seconds % seconds_in(@unit) != 0 { fail :not_a_whole_number(@unit) }
@@ -74,23 +109,32 @@ pub fn Units.encode(self, time: Timestamp) -> Int fails Problem {
 }
 
 // Decodes a count that's stored as a float, such as 15.5 days. It rounds to the nearest second,
-// since a float can't hold most times exactly, and half a second rounds away from the epoch.
+// since a float can't hold most times exactly, and half a second rounds away from the epoch. A
+// count of months or years isn't rounded, and has to be whole.
 pub fn Units.decode_rounded(self, count: F64) -> Timestamp fails Problem {
-  claim succeeds
-    == (nearest_seconds(count, @unit) is some(seconds)
-      and has_second_number(@epoch.date.calendar, second_number(@epoch) + seconds))
-  claim if succeeds {
+  claim if has_fixed_length(@unit) {
+    succeeds
+      == (nearest_seconds(count, @unit) is some(seconds)
+        and has_second_number(@epoch.date.calendar, second_number(@epoch) + seconds))
+  }
+
+  claim if has_fixed_length(@unit) and succeeds {
     result.date.calendar == @epoch.date.calendar
       and nearest_seconds(count, @unit) is some(seconds)
       and second_number(result) == second_number(@epoch) + seconds
   }
 
   if not count.is_finite() { fail :not_finite }
+  if months_in(@unit) is not none {
+    if count != count.trunc() { fail :fractional_count(@unit) }
+    return @decode(count.to_int() else fail :out_of_range)
+  }
+
   @epoch.plus_seconds(nearest_seconds(count, @unit) else fail :out_of_range)
 }
 
 // Returns the whole number of seconds that's nearest to a count, or none if that isn't an Int.
-pub fn nearest_seconds(count: F64, unit: Unit) -> Int? {
+pub fn nearest_seconds(count: F64, unit: FixedUnit) -> Int? {
   spec seconds = count * F64(unit_length(unit))
 
   claim never panics
@@ -120,14 +164,20 @@ pub fn nearest_seconds(count: F64, unit: Unit) -> Int? {
 
 // Returns the number of units from the epoch to a timestamp, as a float that `decode_rounded` turns
 // back into the same second. It fails if there's no such float, but within 100 million years of the
-// epoch there always is.
+// epoch there always is. Months and years are different, and fail just when `encode` does.
 pub fn Units.encode_rounded(self, time: Timestamp) -> F64 fails Problem {
-  claim succeeds
-    == (@epoch.seconds_until(time) returns elapsed
-      and nearest_seconds(float_count(elapsed, @unit), @unit) == elapsed)
-  claim if succeeds {
+  claim if has_fixed_length(@unit) {
+    succeeds
+      == (@epoch.seconds_until(time) returns elapsed
+        and nearest_seconds(float_count(elapsed, @unit), @unit) == elapsed)
+  }
+
+  claim if has_fixed_length(@unit) and succeeds {
     identical(result, float_count(@epoch.seconds_until(time), @unit))
   }
+
+  // The range of years has few enough months for a float to hold any count of them exactly.
+  if months_in(@unit) is not none { return F64(@encode(time)) }
 
   seconds = @epoch.seconds_until(time)
   count = float_count(seconds, @unit)
@@ -136,7 +186,7 @@ pub fn Units.encode_rounded(self, time: Timestamp) -> F64 fails Problem {
 }
 
 // Returns a number of seconds as a count of units.
-pub fn float_count(seconds: Int, unit: Unit) -> F64 {
+pub fn float_count(seconds: Int, unit: FixedUnit) -> F64 {
   claim if -max_exact_in_float <= seconds <= max_exact_in_float {
     identical(result, F64(seconds) / F64(unit_length(unit)))
   }
@@ -148,12 +198,17 @@ pub fn float_count(seconds: Int, unit: Unit) -> F64 {
   F64(seconds / length) + F64(seconds % length) / F64(length)
 }
 
-// A unit's length in seconds, for the claims.
-pub spec fn unit_length(unit: Unit) -> Int {
+// These define the units for the claims, and share nothing with the code above.
+
+pub spec fn has_fixed_length(unit: Unit) -> Bool { unit is not :months | :years }
+
+// A unit's length in seconds.
+pub spec fn unit_length(unit: FixedUnit) -> Int {
   match unit {
     :days => 24 * 60 * 60
     :hours => 60 * 60
     :minutes => 60
     :seconds => 1
+    :months | :years => never
   }
 }

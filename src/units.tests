@@ -1,3 +1,4 @@
+import ../modelcal
 import ./dates { Date }
 
 test "the same count is a different date in each calendar" {
@@ -27,6 +28,8 @@ test "each name of a unit is read, in either case" {
     ("hours hour hrs hr h", "1850-01-01 01:00:00"),
     ("minutes minute mins min", "1850-01-01 00:01:00"),
     ("seconds second secs sec s", "1850-01-01 00:00:01"),
+    ("months month", "1850-02-01 00:00:00"),
+    ("years year", "1851-01-01 00:00:00"),
   )
   for name in "{names} {names.upper_ascii()}".words() {
     expect "{Units.parse(:no_leap, "{name} since 1850-01-01").decode(1)}" == expected
@@ -34,7 +37,7 @@ test "each name of a unit is read, in either case" {
 }
 
 test "a unit of another length isn't taken for one that starts like it" {
-  name = each("m", "ms", "mon", "months", "milliseconds", "decades", "ds", "weeks", "yr", "years")
+  name = each("m", "ms", "mon", "mo", "milliseconds", "decades", "ds", "weeks", "yr", "yrs", "y")
   expect Units.parse(:no_leap, "{name} since 1850-01-01") fails :unknown_unit(_)
 }
 
@@ -48,7 +51,7 @@ expect "{Units.parse(:no_leap, "h since 1850-1-1 6")}" == "hours since 1850-01-0
 test "other units are refused" {
   text = each("", "days", "days since", "days before 1850-01-01", "since 1850-01-01")
   expect Units.parse(:no_leap, text) fails :not_units(_)
-  expect Units.parse(:day_360, "months since 1850-01-01") fails :unknown_unit("months")
+  expect Units.parse(:day_360, "weeks since 1850-01-01") fails :unknown_unit("weeks")
   expect Units.parse(:no_leap, "days since Tuesday") fails :not_a_timestamp("Tuesday")
   expect Units.parse(:no_leap, "days since 2000-02-29") fails :no_such_date(..)
 }
@@ -91,7 +94,7 @@ test "half a second rounds away from the epoch" {
 
 type FineSteps = Int where -(1 << 45) <= it <= 1 << 45
 
-test "a float is decoded as exact arithmetic would decode it" (unit: Unit, steps: FineSteps) {
+test "a float is decoded as exact arithmetic would decode it" (unit: FixedUnit, steps: FineSteps) {
   // Dividing by a power of two is exact, so the count is just this fraction.
   denominator = each(2, 256, 1 << 30)
   units = Units { unit, epoch: Timestamp.parse(:no_leap, "1850-01-01 06:30:15") }
@@ -152,7 +155,7 @@ type Elapsed = Int where -hundred_million_years <= it <= hundred_million_years
 
 test "a timestamp survives being stored as a float" (
   calendar: Calendar,
-  unit: Unit,
+  unit: FixedUnit,
   seconds: Elapsed,
 ) {
   units = Units { unit, epoch: Timestamp.parse(calendar, "1850-01-01 06:30:15") }
@@ -162,7 +165,8 @@ test "a timestamp survives being stored as a float" (
 
 // The proof stops at a tenth of this distance, and a float has the least to spare at the far end.
 test "each second of the furthest day survives being stored as a float" {
-  units = Units { unit: each(Unit.all), epoch: Timestamp.parse(:all_leap, "1850-01-01 06:30:15") }
+  unit: Unit = each(:days, :hours, :minutes, :seconds)
+  units = Units { unit, epoch: Timestamp.parse(:all_leap, "1850-01-01 06:30:15") }
   sign = each(1, -1)
   for seconds in hundred_million_years - 86_400..=hundred_million_years {
     time = units.epoch.plus_seconds(sign * seconds)
@@ -182,7 +186,7 @@ test "a count that's far from the epoch is written back as it was read" {
 type FloatDigits = Int where 1 << 52 <= it < 1 << 53
 
 test "a time that was read from a float of any size is written back as the same time" (
-  unit: Unit,
+  unit: FixedUnit,
   digits: FloatDigits,
 ) {
   units = Units { unit, epoch: Timestamp.parse(:all_leap, "1850-01-01 06:30:15") }
@@ -200,4 +204,93 @@ test "a second that no float holds isn't written as the next day" {
   time = Timestamp.parse(:no_leap, "-540000000-01-01 23:59:59")
   expect units.encode_rounded(time) fails :too_far_for_a_float
   expect units.decode_rounded(units.encode_rounded(time.plus_seconds(1))) == time.plus_seconds(1)
+}
+
+test "a count of months steps through the calendar's months" {
+  (count, date) =
+    each((0, "1850-01-01"), (1, "1850-02-01"), (1979, "2014-12-01"), (-1, "1849-12-01"))
+  units = Units.parse(:no_leap, "months since 1850-01-01")
+  time = Timestamp.parse(:no_leap, date)
+  expect units.decode(count) == time
+  expect units.encode(time) == count
+}
+
+test "a count of months keeps the epoch's day and time" {
+  units = Units.parse(:proleptic_gregorian, "Months since 2000-01-16 12:00")
+  expect "{units}" == "months since 2000-01-16 12:00:00"
+  expect "{units.decode(1)}" == "2000-02-16 12:00:00"
+  expect "{units.decode(13)}" == "2001-02-16 12:00:00"
+
+  time = Timestamp.parse(:proleptic_gregorian, each("2000-02-16 00:00", "2000-02-15 12:00"))
+  expect units.encode(time) fails :not_a_whole_number(:months)
+}
+
+test "a year is twelve months" {
+  units = Units.parse(:day_360, "year since 1601-07-01")
+  expect "{units}" == "years since 1601-07-01"
+  expect "{units.decode(413)}" == "2014-07-01 00:00:00"
+  expect "{units.decode(-1602)}" == "-0001-07-01 00:00:00"
+  expect units.encode(Timestamp.parse(:day_360, "2014-08-01")) fails :not_a_whole_number(:years)
+
+  other = Timestamp.parse(:no_leap, each("2014-07-01", "2014-08-02"))
+  expect units.encode(other) fails :different_calendars(:day_360, :no_leap)
+  expect units.encode_rounded(other) fails :different_calendars(:day_360, :no_leap)
+}
+
+test "a float that counts months has to be whole" {
+  calendar: Calendar = each(:all_leap, :day_360)
+  units = Units.parse(calendar, "months since 1850-01-01")
+  time = Timestamp.parse(calendar, "1851-03-01")
+  expect units.decode_rounded(14.0) == time
+  expect units.encode_rounded(time) == 14.0
+  expect units.decode_rounded(14.5) fails :fractional_count(:months)
+  expect units.decode_rounded(F64.infinity()) fails :not_finite
+
+  middle = Timestamp.parse(calendar, "1851-03-16")
+  expect units.encode_rounded(middle) fails :not_a_whole_number(:months)
+}
+
+test "a count of years reaches the end of the range of years, and no further" {
+  units = Units.parse(:no_leap, "years since 0000-01-01")
+  expect "{units.decode(99_999_999_999)}" == "99999999999-01-01 00:00:00"
+  expect units.decode(each(100_000_000_000, 9_223_372_036_854_775_807)) fails :out_of_range
+  expect units.decode_rounded(1e300) fails :out_of_range
+}
+
+test "a monthly axis is lined up with another calendar, and written in days or months" {
+  units = Units.parse(:no_leap, "months since 2000-01-01")
+  steps = [0, 1, 2].map(count => units.decode(count))
+  aligned = modelcal.align_lossy(steps, :proleptic_gregorian, :label, fill: false)
+
+  days = Units.parse(:proleptic_gregorian, "days since 2000-01-01")
+  months = Units.parse(:proleptic_gregorian, "months since 2000-01-01")
+  expect aligned.steps.map(step => days.encode(step.time)) == [0, 31, 60]
+  expect aligned.steps.map(step => months.encode(step.time)) == [0, 1, 2]
+}
+
+test "a count whose month lacks the epoch's day isn't clamped silently" {
+  (calendar, text, count, expected) = each(
+    (Calendar.no_leap, "months since 1850-01-31 12:00", 1, "1850-02-28 12:00"),
+    (Calendar.no_leap, "months since 1850-01-31", -2, "1849-11-30"),
+    (Calendar.all_leap, "months since 1850-01-30", 1, "1850-02-29"),
+    (Calendar.proleptic_gregorian, "years since 2000-02-29", 100, "2100-02-28"),
+  )
+  units = Units.parse(calendar, text)
+  clamped = Timestamp.parse(calendar, expected)
+  expect units.decode(count) fails :would_clamp(time) and time == clamped
+  expect units.decode_rounded(F64(count)) fails :would_clamp(time) and time == clamped
+  expect units.encode(clamped) fails :not_a_whole_number(_)
+  expect units.encode_rounded(clamped) fails :not_a_whole_number(_)
+}
+
+test "an epoch late in its month works for each count whose month has that day" {
+  (calendar, text, count, expected) = each(
+    (Calendar.no_leap, "months since 1850-01-31", 2, "1850-03-31"),
+    (Calendar.no_leap, "months since 1850-02-28", 1, "1850-03-28"),
+    (Calendar.day_360, "months since 1850-01-30", 1, "1850-02-30"),
+    (Calendar.proleptic_gregorian, "years since 2000-02-29", 4, "2004-02-29"),
+  )
+  units = Units.parse(calendar, text)
+  expect units.decode(count) == Timestamp.parse(calendar, expected)
+  expect units.encode(units.decode(count)) == count
 }
