@@ -22,6 +22,7 @@ pub type Problem =
   | step_not_later(Size)
   | would_clamp(Timestamp)  // The timestamp is the clamped one, on its month's last day.
   | fractional_count(Unit)
+  | offset_not_zero(Unit)
 
 Problem is Shown {
   fn text(self) -> Text {
@@ -53,6 +54,8 @@ Problem is Shown {
         "the count lands in a month that lacks the epoch's day, and would be clamped to {time}"
       :fractional_count(unit) =>
         "the count of {unit.name} has a fraction, and readers disagree about how long that is"
+      :offset_not_zero(unit) => "{unit.name} can't be counted from an epoch with a zone's offset, "
+        + "since its day of the month may be another in UTC"
     }
   }
 }

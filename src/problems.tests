@@ -89,6 +89,12 @@ test "a count of months or years that can't be written or read says why" {
       + if name == "months" { "2025-02-28 06:00:00" } else { "2300-02-28 06:00:00" }
 }
 
+test "an offset that's refused says why" {
+  expect message_of(() => Units.parse(:no_leap, "Year since 1850-03-01 00:00 +01:00"))
+    == "years can't be counted from an epoch with a zone's offset, "
+      + "since its day of the month may be another in UTC"
+}
+
 test "a step that's refused is named by its position" {
   step = Timestamp.parse(:no_leap, "1850-01-01")
   other = Timestamp.parse(:day_360, "1850-01-02")

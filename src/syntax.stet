@@ -51,6 +51,11 @@ pub fn read_timestamp(text: Str) -> TimestampParts? {
   }
 }
 
+// Whether text is a timestamp whose zone is ahead of UTC or behind it.
+pub fn has_offset(text: Str) -> Bool {
+  read_timestamp(text.trim()) is some(parts) and parts.seconds_ahead_of_utc != 0
+}
+
 // Splits UNIT since EPOCH.
 pub fn read_units(text: Str) -> (Str, Str)? {
   claim every unit_size in 1..text.size {

@@ -25,12 +25,20 @@ Units is Shown {
   }
 }
 
-// Reads "UNIT since EPOCH". The epoch is anything that `Timestamp.parse` reads.
+// Reads "UNIT since EPOCH". The epoch is anything that `Timestamp.parse` reads, except that with
+// months or years, a zone's offset has to be zero.
 pub fn Units.parse(calendar: Calendar, text: Str) -> Units fails Problem {
   claim if succeeds { result.epoch.date.calendar == calendar }
 
   (unit, epoch) = syntax.read_units(text.trim()) else fail :not_units(text)
-  Units { unit: parse_unit(unit), epoch: Timestamp.parse(calendar, epoch) }
+  units = Units { unit: parse_unit(unit), epoch: Timestamp.parse(calendar, epoch) }
+
+  // Moving the epoch to UTC can change its day of the month, and so where each count lands.
+  if months_in(units.unit) is not none and syntax.has_offset(epoch) {
+    fail :offset_not_zero(units.unit)
+  }
+
+  units
 }
 
 fn parse_unit(name: Str) -> Unit fails Problem {

@@ -294,3 +294,24 @@ test "an epoch late in its month works for each count whose month has that day" 
   expect units.decode(count) == Timestamp.parse(calendar, expected)
   expect units.encode(units.decode(count)) == count
 }
+
+test "months and years may have a zone whose offset is zero" {
+  name = each("months", "years")
+  time = each("T00:00Z", " 00:00 +00:00", " 00:00 -0000", " 0:0:0 0:00", " UTC")
+  expect Units.parse(:no_leap, "{name} since 1850-01-01{time}")
+    == Units.parse(:no_leap, "{name} since 1850-01-01")
+}
+
+test "any other offset is refused with months and years, and only with them" {
+  unit = each(Unit.all)
+  (zone, in_utc) = each((" +01:00", "11:00"), ("-6 ", "18:00"), (" +0001", "11:59"))
+  text = "{unit.name} since 1850-01-01 12:00{zone}"
+  if unit is :months | :years {
+    expect Units.parse(:no_leap, text) fails :offset_not_zero(named) and named == unit
+  } else {
+    expect "{Units.parse(:no_leap, text)}" == "{unit.name} since 1850-01-01 {in_utc}:00"
+  }
+}
+
+expect Units.parse(:no_leap, "months since 1850-01") fails :not_a_timestamp("1850-01")
+expect Units.parse(:no_leap, "common_years since 1850-01-01") fails :unknown_unit("common_years")
