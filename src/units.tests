@@ -1,4 +1,5 @@
 import ../modelcal
+import ./calendars { max_year }
 import ./dates { Date }
 
 test "the same count is a different date in each calendar" {
@@ -315,3 +316,83 @@ test "any other offset is refused with months and years, and only with them" {
 
 expect Units.parse(:no_leap, "months since 1850-01") fails :not_a_timestamp("1850-01")
 expect Units.parse(:no_leap, "common_years since 1850-01-01") fails :unknown_unit("common_years")
+
+// A slow model of a count, which turns the calendar's pages one at a time.
+fn year_and_month_after(units: Units, count: Int) -> (Int, Int) {
+  var year: Int = units.epoch.date.year, month: Int = units.epoch.date.month
+  for _ in 0..count.abs() * if units.unit is :years { 12 } else { 1 } {
+    month += count.sign()
+    if month == 13 { (year, month) = (year + 1, 1) }
+    if month == 0 { (year, month) = (year - 1, 12) }
+  }
+
+  (year, month)
+}
+
+test "months and years are decoded as a slow model decodes them" (epoch: Timestamp, count: i8) {
+  units = Units { unit: each(:months, :years), epoch }
+  (year, month) = year_and_month_after(units, count)
+  date = Date.new(epoch.date.calendar, year, month, epoch.date.day) catch problem {
+    if problem is :out_of_range {
+      expect units.decode(count) fails :out_of_range
+      expect units.decode_rounded(F64(count)) fails :out_of_range
+    } else {
+      expect units.decode(count) fails :would_clamp(_)
+      expect units.decode_rounded(F64(count)) fails :would_clamp(_)
+    }
+
+    return
+  }
+
+  time = Timestamp { ..epoch, date }
+  expect units.decode(count) == time and units.decode_rounded(F64(count)) == time
+  expect units.encode(time) == count and units.encode_rounded(time) == F64(count)
+}
+
+test "of all the days around an epoch, just those that a count decodes to are encoded" {
+  calendar = each(Calendar.all)
+  epoch = Timestamp.parse(calendar, "{each("0-1-1", "0-2-28", "0-3-29", "-1-12-30")} 06:30:15")
+  units = Units { unit: each(:months, :years), epoch }
+  var counts = Map<Int, Int>()
+  for count in -40..=40 {
+    time = units.decode(count) catch :would_clamp(..) { continue }
+    counts[time.date.day_number()] = count
+  }
+
+  for days in -1100..=1100 {
+    time = epoch.plus_seconds(days * 86_400)
+    if counts.get(time.date.day_number()) is some(count) {
+      expect units.encode(time) == count
+    } else {
+      expect units.encode(time) fails :not_a_whole_number(_)
+    }
+
+    for seconds in [1, -60, 3600] {
+      expect units.encode(time.plus_seconds(seconds)) fails :not_a_whole_number(_)
+    }
+  }
+}
+
+test "a count of months or years spans the whole range of years, even as a float" {
+  calendar = each(Calendar.all)
+  (unit, count, month) = each((Unit.months, 24 * max_year + 11, 12), (Unit.years, 2 * max_year, 1))
+  first = Timestamp { date: Date.new(calendar, -max_year, 1, 28), hour: 23 }
+  last = Timestamp { date: Date.new(calendar, max_year, month, 28), hour: 23 }
+  (epoch, end, sign) = each((first, last, 1), (last, first, -1))
+  units = Units { unit, epoch }
+  expect units.decode(sign * count) == end and units.decode_rounded(F64(sign * count)) == end
+  expect units.encode(end) == sign * count and units.encode_rounded(end) == F64(sign * count)
+  expect units.decode(sign * (count + 1)) fails :out_of_range
+  expect units.decode_rounded(F64(sign * (count + 1))) fails :out_of_range
+}
+
+test "no fraction of a month or a year is too small to be refused" {
+  unit: Unit = each(:months, :years)
+  units = Units { unit, epoch: Timestamp.parse(each(Calendar.all), "1850-01-01") }
+  for count in [0.5, 1e-300, 0.9999999999999999, 14.000000000000002, 1e15 + 0.5] {
+    expect units.decode_rounded(count) fails :fractional_count(named) and named == unit
+    expect units.decode_rounded(-count) fails :fractional_count(named) and named == unit
+  }
+
+  expect units.decode_rounded(-0.0) == units.epoch
+}
