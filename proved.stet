@@ -1,7 +1,7 @@
 // The laws that relate several calls. This file is only here for its proofs.
 
 import ./modelcal { Calendar, Date, Keep, NewStep, Pairing, Timestamp, Units }
-import ./src/calendars { month_length }
+import ./src/calendars { max_year, month_length }
 import ./src/dates { day_number_names_one_date, day_numbers_are_in_order }
 import ./src/partners {
   gap_stays_in_its_year, has_partner, is_in_gap_after, partner, partners_keep_their_order,
@@ -71,6 +71,40 @@ pub proof fn decoded_count_encodes_back(units: Units, count: Int) {
   claim if units.decode(count) returns time { units.encode(time) == count }
 }
 
+pub proof fn larger_count_decodes_later(units: Units, smaller: Int, larger: Int) {
+  require smaller < larger
+
+  claim if units.decode(smaller) returns first and units.decode(larger) returns second {
+    first.seconds_until(second) > 0
+  }
+
+  if units.decode(smaller) returns first and units.decode(larger) returns second {
+    day_numbers_are_in_order(first.date, second.date)
+  }
+}
+
+// The harm that counting months must never do is to move the day or the time without saying so.
+pub proof fn months_keep_the_day_and_time(units: Units, count: Int, float: F64) {
+  require units.unit is :months | :years
+
+  claim if units.decode(count) returns time {
+    time.date.day == units.epoch.date.day and modelcal.has_same_time_of_day(time, units.epoch)
+  }
+
+  claim if units.decode_rounded(float) returns time {
+    time.date.day == units.epoch.date.day and modelcal.has_same_time_of_day(time, units.epoch)
+  }
+}
+
+pub proof fn decoded_float_of_months_encodes_back(units: Units, count: F64) {
+  require units.unit is :months | :years
+
+  claim if units.decode_rounded(count) returns time { units.encode_rounded(time) == count }
+
+  to_int_truncates(count)
+  if count.to_int() is some(whole) { decoded_count_encodes_back(units, whole) }
+}
+
 pub proof fn encoded_timestamp_decodes_back(units: Units, time: Timestamp) {
   claim if units.encode(time) returns count { units.decode(count) == time }
 
@@ -81,6 +115,25 @@ pub proof fn encoded_float_decodes_back(units: Units, time: Timestamp) {
   claim if units.encode_rounded(time) returns count { units.decode_rounded(count) == time }
 
   day_number_names_one_date(time.date)
+  if not has_fixed_length(units.unit) and units.encode(time) returns whole {
+    float_holds_a_count_of_months(whole)
+    encoded_timestamp_decodes_back(units, time)
+  }
+}
+
+proof fn float_holds_a_count_of_months(count: Int) {
+  require -24 * (max_year + 1) <= count <= 24 * (max_year + 1)
+
+  claim F64(count).is_finite() and F64(count).to_int() == count
+  claim F64(count).trunc() == F64(count)
+
+  prove F64(count).to_int() == count
+
+  to_int_truncates(F64(count))
+}
+
+proof fn to_int_truncates(number: F64) {
+  claim if number.to_int() is some(whole) { number.trunc() == F64(whole) }
 }
 
 // Encoding never fails this near. NOTES.md promises that for ten times as far, where it's only
@@ -121,6 +174,7 @@ pub proof fn date_text_reads_back(date: Date) { claim Date.parse(date.calendar, 
 
 pub proof fn timestamp_text_reads_back(time: Timestamp) {
   claim Timestamp.parse(time.date.calendar, "{time}") == time
+  claim not syntax.has_offset("{time}")
 
   date = "{time.date}"
   text = "{time}"
@@ -155,6 +209,7 @@ pub proof fn timestamp_text_reads_back(time: Timestamp) {
 
 pub proof fn date_reads_as_its_midnight(date: Date) {
   claim Timestamp.parse(date.calendar, "{date}") == Timestamp { date }
+  claim not syntax.has_offset("{date}")
 
   text = "{date}"
   prove syntax.is_plain_date(text)

@@ -1,7 +1,8 @@
 // The units of a time axis, such as "days since 1850-01-01", which turn its numbers into timestamps
 // and back.
 
-import ./calendars { Calendar }
+import ./calendars { Calendar, month_length }
+import ./dates { Date, has_month, has_moved_by }
 import ./problems { Problem }
 import ./syntax
 import ./timestamps { Timestamp, has_second_number, second_number }
@@ -78,6 +79,19 @@ pub fn Units.decode(self, count: Int) -> Timestamp fails Problem {
       }
   }
 
+  claim if not has_fixed_length(@unit) {
+    months = count * unit_months(@unit)
+    if not has_month(12 * @epoch.date.year + @epoch.date.month + months) {
+      fails :out_of_range
+    } else if has_its_day_after(@epoch.date, months) {
+      succeeds and is_months_after(@epoch, months, result)
+    } else {
+      fails :would_clamp(time)
+        and has_moved_by(@epoch.date, months, :clamped(time.date))
+        and time == Timestamp { ..@epoch, date: time.date }
+    }
+  }
+
   if months_in(@unit) is some(length) {
     return months_after(@epoch, count.checked_mul(length) else fail :out_of_range)
   }
@@ -100,6 +114,17 @@ pub fn Units.encode(self, time: Timestamp) -> Int fails Problem {
   claim if has_fixed_length(@unit) {
     succeeds == (time.date.calendar == @epoch.date.calendar and elapsed % unit_length(@unit) == 0)
       and if succeeds { result * unit_length(@unit) == elapsed }
+  }
+
+  claim if not has_fixed_length(@unit) {
+    months = 12 * (time.date.year - @epoch.date.year) + time.date.month - @epoch.date.month
+    if time.date.calendar != @epoch.date.calendar {
+      fails :different_calendars(..)
+    } else if months % unit_months(@unit) == 0 and is_months_after(@epoch, months, time) {
+      succeeds and result * unit_months(@unit) == months
+    } else {
+      fails :not_a_whole_number(_)
+    }
   }
 
   if months_in(@unit) is some(length) {
@@ -130,6 +155,18 @@ pub fn Units.decode_rounded(self, count: F64) -> Timestamp fails Problem {
     result.date.calendar == @epoch.date.calendar
       and nearest_seconds(count, @unit) is some(seconds)
       and second_number(result) == second_number(@epoch) + seconds
+  }
+
+  claim if not has_fixed_length(@unit) {
+    if not count.is_finite() {
+      fails :not_finite
+    } else if count != count.trunc() {
+      fails :fractional_count(_)
+    } else if count.to_int() is some(whole) and @decode(whole) returns time {
+      succeeds and result == time
+    } else {
+      fails
+    }
   }
 
   if not count.is_finite() { fail :not_finite }
@@ -184,6 +221,10 @@ pub fn Units.encode_rounded(self, time: Timestamp) -> F64 fails Problem {
     identical(result, float_count(@epoch.seconds_until(time), @unit))
   }
 
+  claim if not has_fixed_length(@unit) {
+    if @encode(time) returns whole { succeeds and identical(result, F64(whole)) } else { fails }
+  }
+
   // The range of years has few enough months for a float to hold any count of them exactly.
   if months_in(@unit) is not none { return F64(@encode(time)) }
 
@@ -219,4 +260,22 @@ pub spec fn unit_length(unit: FixedUnit) -> Int {
     :seconds => 1
     :months | :years => never
   }
+}
+
+// The length in months of a unit that has none in seconds.
+pub spec fn unit_months(unit: Unit) -> Int {
+  if unit is :years { 12 } else { 1 }
+}
+
+// Whether the month that's this many after a date's is long enough for the date's day.
+pub spec fn has_its_day_after(date: Date, months: Int) -> Bool {
+  passed = date.month - 1 + months
+  date.day
+    <= month_length(date.calendar, date.year + passed.floor_div(12), passed.floor_mod(12) + 1)
+}
+
+// Whether a time is this many months after the epoch, on the same day and at the same time of day.
+pub spec fn is_months_after(epoch: Timestamp, months: Int, time: Timestamp) -> Bool {
+  has_moved_by(epoch.date, months, :exact(time.date))
+    and (time.hour, time.minute, time.second) == (epoch.hour, epoch.minute, epoch.second)
 }
