@@ -102,7 +102,6 @@ pub proof fn decoded_float_of_months_encodes_back(units: Units, count: F64) {
   claim if units.decode_rounded(count) returns time { units.encode_rounded(time) == count }
 
   to_int_truncates(count)
-  if count.to_int() is some(whole) { decoded_count_encodes_back(units, whole) }
 }
 
 pub proof fn encoded_timestamp_decodes_back(units: Units, time: Timestamp) {
@@ -117,7 +116,6 @@ pub proof fn encoded_float_decodes_back(units: Units, time: Timestamp) {
   day_number_names_one_date(time.date)
   if not has_fixed_length(units.unit) and units.encode(time) returns whole {
     float_holds_a_count_of_months(whole)
-    encoded_timestamp_decodes_back(units, time)
   }
 }
 
@@ -126,8 +124,6 @@ proof fn float_holds_a_count_of_months(count: Int) {
 
   claim F64(count).is_finite() and F64(count).to_int() == count
   claim F64(count).trunc() == F64(count)
-
-  prove F64(count).to_int() == count
 
   to_int_truncates(F64(count))
 }
