@@ -46,12 +46,49 @@ demo/main.stet is a longer example, which `stet run demo/main.stet` builds and r
 | `Calendar` | `parse`, `days_in_year`, `days_in_month` |
 | `Date` | `new`, `parse`, `label`, `day_of_year`, `day_number`, `from_day_number`, `plus_days`, `minus_days`, `plus_months`, `minus_months`, `days_until` |
 | `Timestamp`, a date with a time of day | `parse`, `plus_seconds`, `seconds_until` |
-| `Units` | `parse`, `decode` and `encode` for whole counts, and `decode_rounded` and `encode_rounded` for 64-bit floats, to the nearest second |
+| `Units` | `parse`, `decode` and `encode` for whole counts, and `decode_rounded` and `encode_rounded` for 64-bit floats, to the nearest second unless they count months or years |
 
 Each of these prints as text that its `parse` reads. A call that can't give a right answer fails
 with a `Problem`, as when a date doesn't exist or two dates are in different calendars. Dates have
 no `<`, so compare them with `days_until`, or sort one calendar's by `day_number`. Years run from
 -99,999,999,999 to 99,999,999,999, and there is a year 0.
+
+## Monthly and yearly files
+Units may be `months` or `years`, as well as `days`, `hours`, `minutes` and `seconds`. These are
+calendar months, so a count of n is the epoch with n months added, at the same time of day. A year
+is twelve months, and a count may be negative.
+
+```stet
+import climate/modelcal { Calendar, Timestamp, Units }
+
+fn main() {
+  // These come from the file.
+  calendar = Calendar.parse("noleap")
+  units = Units.parse(calendar, "months since 1850-01-01")
+  counts = [0.0, 1.0, 1979.0]
+
+  dates = counts.map(count => units.decode_rounded(count).date)
+  Console.print("{dates}")  // [1850-01-01, 1850-02-01, 2014-12-01]
+  Console.print("{units.encode(Timestamp.parse(calendar, "1849-12-01"))}")  // -1
+}
+```
+
+These two units have limits that the others don't.
+
+- **Counts are whole, even as floats.** `decode_rounded` refuses any fraction with
+  `:fractional_count`, in every calendar, since readers disagree about what half a month is.
+  `encode` and `encode_rounded` fail with `:not_a_whole_number` unless some count decodes to the
+  timestamp.
+- **A zone's offset has to be zero.** `Units.parse` refuses any other with `:offset_not_zero`, since
+  the epoch's day of the month may be another in UTC.
+- **A day is never clamped silently.** If a count lands in a month that lacks the epoch's day,
+  decoding it fails with `:would_clamp(time)`. So in `months since 1850-01-31`, 2 is March 31, but 1
+  fails. To read such a file, catch the problem and take its `time`, which is on the month's last
+  day. No count encodes that time. An epoch on one of the first 28 days never meets this.
+
+```stet
+time = units.decode(count) catch :would_clamp(clamped) { clamped }
+```
 
 ## Converting between calendars
 `convert_lossy(dates, to, keep)` returns a date for each one that it's given, and a `Shift` for each
@@ -63,9 +100,10 @@ whose year, month or day changed.
 - `:day_count(epoch)` keeps the number of days since a date. A daily series stays daily, but its
   dates drift through the seasons.
 
-To keep a file's counts, pass the epoch's date as the file writes it. That's `units.epoch.date`,
-unless the units have a zone's offset. `units.epoch` is in UTC, so `1850-01-01 00:00 +01:00` puts it
-on the last day of 1849, and counting from there can leave every date a day out.
+To keep a file's counts of days or shorter units, pass the epoch's date as the file writes it.
+That's `units.epoch.date`, unless the units have a zone's offset. `units.epoch` is in UTC, so
+`1850-01-01 00:00 +01:00` puts it on the last day of 1849, and counting from there can leave every
+date a day out. Counts of months or years go by the label, so use `:label` for those.
 
 It converts dates, and knows nothing of their times. If several steps a day land on one date, as
 February 28, 29 and 30 may, their times of day repeat and run backward. To compare runs step by
@@ -120,7 +158,8 @@ filling, it gets a copy of every step of the last kept day before it, at the sam
 hole that the input already had is neither reported nor filled.
 
 **Filling is meant for daily or finer steps.** A monthly mean that's stamped on the 30th would be
-copied to the 31st like any other step.
+copied to the 31st like any other step. To write an axis in months or years again, pair by `:label`,
+since `:place_in_year` moves steps to other days of the month.
 
 The answer has four lists, each in order. Positions count from 0.
 
@@ -155,7 +194,14 @@ These hold in all four calendars, for every date in the range of years.
 - Adding months lands in the right month. It keeps the day, or else gives the month's last day and
   says that it clamped.
 - Adding days, months or seconds fails only if the answer is outside the range of years.
-- A whole count decodes to exactly that many units after the epoch, and encodes back to itself.
+- A whole count decodes to exactly that many units after the epoch, and encodes back to itself. With
+  the same units, a larger one decodes to a later time.
+- A count of months or years keeps the epoch's day and time of day. It fails only if it lands
+  outside the range of years, or in a month that lacks that day, and then it gives the clamped time.
+  A timestamp is encoded just when some count decodes to it.
+- A float of months or years is decoded just when it's whole and that integer is, and gives the same
+  time, which encodes back to that float. Encoding as a float gives the whole count, or fails if
+  there's none.
 - A conversion keeps the label or the day count as described above, and never makes two dates of
   one calendar change places. It reports exactly the dates that shifted.
 - Lining up an axis fails just when a step is in another calendar or isn't later than the one before
@@ -170,11 +216,12 @@ These hold in all four calendars, for every date in the range of years.
 - The text that's printed for a calendar, a date, a timestamp or units reads back as the same value.
   A printed date that's read as a timestamp gives that day's midnight.
 - Text with a fraction of a second other than zero is never accepted as a timestamp.
-- A float decodes to the nearest second. The proof allows half a second for that, plus a nanosecond
-  and one part in 10^15 of the time from the epoch, which is 0.03 s after a million years. A finite
-  float is refused only if it lands outside the range of years.
-- A timestamp that's encoded as an F64 decodes to the same second. That's checked on every call,
-  which fails if it wouldn't, and the check always passes within 10 million years of the epoch.
+- A float of days or shorter units decodes to the nearest second. The proof allows half a second for
+  that, plus a nanosecond and one part in 10^15 of the time from the epoch, which is 0.03 s after a
+  million years. If it's finite, it's refused only if it lands outside the range of years.
+- A timestamp that's encoded as an F64 decodes to the same second. With days or shorter units,
+  that's checked on every call, which fails if it wouldn't, and the check always passes within 10
+  million years of the epoch.
 - Nothing in the package panics or overflows.
 
 These are only tested:
@@ -182,10 +229,12 @@ These are only tested:
 - That the printed text looks as it does above, and the message of each problem.
 - Reading spellings that the package doesn't print, such as the other names of calendars and units,
   short fields, a `T` and zones, and refusing text that's malformed.
-- That a timestamp can be encoded as a float between 10 and 100 million years from the epoch, and at
-  any distance if it was decoded from one.
-- That half a second rounds away from the epoch, and that a whole float decodes exactly however
-  large it is.
+- That a zone's offset is refused with months and years, and that a whole float of them fails with
+  the same problem as its integer.
+- That a timestamp can be encoded as a float of days or shorter units between 10 and 100 million
+  years from the epoch, and at any distance if it was decoded from one.
+- That half a second rounds away from the epoch, and that a whole float of days or shorter units
+  decodes exactly however large it is.
 - That Gregorian dates agree with the standard library's.
 - That lining up is quick, both for 165 years of hourly steps, which take seconds at most, and for a
   few steps that are far apart.
