@@ -186,6 +186,8 @@ limits src/main.stet
 ## What's proved
 These hold in all four calendars, for every date in the range of years.
 
+**Dates**
+
 - A date exists in its calendar, and its day of the year is between 1 and that year's length.
 - Turning a date into a day count and back gives the same date.
 - A later date has a larger day count, and the next day's is larger by exactly one.
@@ -194,14 +196,28 @@ These hold in all four calendars, for every date in the range of years.
 - Adding months lands in the right month. It keeps the day, or else gives the month's last day and
   says that it clamped.
 - Adding days, months or seconds fails only if the answer is outside the range of years.
-- A whole count decodes to exactly that many units after the epoch, and encodes back to itself. With
-  the same units, a larger one decodes to a later time.
+
+**Counts**
+
+- An integer count decodes to exactly that many units after the epoch, and encodes back to itself.
+  With the same units, a larger integer decodes to a later time. A timestamp can be encoded as an
+  integer just when some integer decodes to it.
 - A count of months or years keeps the epoch's day and time of day. It fails only if it lands
-  outside the range of years, or in a month that lacks that day, and then it gives the clamped time.
-  A timestamp is encoded just when some count decodes to it.
-- A float of months or years is decoded just when it's whole and that integer is, and gives the same
-  time, which encodes back to that float. Encoding as a float gives the whole count, or fails if
-  there's none.
+  outside the range of years, or in a month that lacks that day. In that second case, the problem
+  holds the clamped time.
+- A float of months or years is refused if it has a fraction. A whole one decodes as its integer
+  does, and encodes back to itself. Encoding as a float gives the whole count, or fails if there's
+  none.
+- A float of days or shorter units decodes to the nearest second, and a finite one is refused only
+  if it lands outside the range of years. Beyond half a second, the proof allows an error of a
+  nanosecond plus one part in 10^15 of the time from the epoch, which is 0.03 s after a million
+  years.
+- A timestamp that's encoded as a float decodes to the same second. With days or shorter units,
+  that's checked on every call, and the call fails if the check does. The check is proved to pass
+  within 10 million years of the epoch.
+
+**Changing calendars**
+
 - A conversion keeps the label or the day count as described above, and never makes two dates of
   one calendar change places. It reports exactly the dates that shifted.
 - Lining up an axis fails just when a step is in another calendar or isn't later than the one before
@@ -213,20 +229,23 @@ These hold in all four calendars, for every date in the range of years.
   that's on every day of a year is on every day of that year in the new calendar.
 - Lining an axis up without filling, and the result back in the same way, gives exactly the steps
   that were kept. An axis that's already in the new calendar comes back unchanged.
+
+**Text**
+
 - The text that's printed for a calendar, a date, a timestamp or units reads back as the same value.
   A printed date that's read as a timestamp gives that day's midnight.
-- Text with a fraction of a second other than zero is never accepted as a timestamp.
-- A float of days or shorter units decodes to the nearest second. The proof allows half a second for
-  that, plus a nanosecond and one part in 10^15 of the time from the epoch, which is 0.03 s after a
-  million years. If it's finite, it's refused only if it lands outside the range of years.
-- A timestamp that's encoded as an F64 decodes to the same second. With days or shorter units,
-  that's checked on every call, which fails if it wouldn't, and the check always passes within 10
-  million years of the epoch.
-- Nothing in the package panics or overflows.
+- `Timestamp.parse` never accepts a fraction of a second other than zero. `Units.parse` reads its
+  epoch with that call, but the proof doesn't cover that step.
 
-These are only tested:
+**Panics**
 
-- That the printed text looks as it does above, and the message of each problem.
+- Nothing in the package panics or overflows. But your own code panics if it passes `days_in_month`
+  a month that's out of range, or builds a `Timestamp` with an impossible time of day.
+
+## What's only tested
+- That text means what it should, such as that `noleap` names the 365-day calendar and that the
+  month comes before the day. The proofs show only that reading undoes printing.
+- The message of each problem, and that the range of years ends where this page says.
 - Reading spellings that the package doesn't print, such as the other names of calendars and units,
   short fields, a `T` and zones, and refusing text that's malformed.
 - That a zone's offset is refused with months and years, and that a whole float of them fails with
@@ -243,6 +262,3 @@ The compiler refuses code that sets a date's `calendar`, compares dates with `<`
 `convert_lossy` or `align_lossy` out of a `uses` list. test/misuse.sh checks that it still does. But
 a day number, a count or a date's text doesn't carry its calendar, so nothing stops you from reading
 it in another.
-
-The month that you pass to `days_in_month`, and the time of day in a `Timestamp` that you build
-yourself, are checked at run time, and your code panics if they're out of range.
