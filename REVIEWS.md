@@ -44,3 +44,49 @@ These follow README.md or NOTES.md, so I don't count them as bugs, but each coul
 6. **A day count from `units.epoch.date` is a day out if the units have a zone.** With the units in
    item 1, that date is 1849-12-30, and from there the 360_day 1850-01-10 converts to the noleap
    1850-01-09. The shift is reported, and README.md warns of it.
+
+## 2027-01-07, a second look at the same code
+**No bug found.**
+
+### What I tried
+I looked where the review above didn't, again through separate programs that added the package.
+
+- 2.2 million texts, each read as a timestamp and as the epoch of units, against a reader written
+  separately in Python. They were every short string of digits and punctuation, alone or after a
+  date, an hour or a full time, and 700,000 real spellings with typos. There was no difference in
+  what was refused, or in what the rest meant.
+- The same 200,000 calls that decode, encode, convert and line up, with counts out to 2^63, in
+  native, development, JavaScript, Wasm and Python builds. All five gave the same answers.
+- Lining up and converting 1.6 million steps under `stet run`, `stet build` and `stet release`, in
+  under a second each, and 400,000 in a user's `stet test`. No check of the axis makes one slow.
+- About 30 uses and misuses of the types, such as sorting dates, editing one inside a timestamp,
+  reading one from JSON, and calling a lossy function from a closure, a constant or a stored
+  function. The compiler refused every misuse. The ban also stops a call through a second package.
+- The stamps that real files have: a month's or a year's start, middle or end, the end of an
+  interval, and partial days. Also fill values, and units inside units.
+
+### For the owner to decide
+These are new, and the six above still stand. None breaks a rule in README.md or NOTES.md.
+
+7. **Lining up a yearly or monthly axis can drop most or all of it, even without filling.** Yearly
+   means are often stamped mid-year. In noleap that's July 2 at noon, one of the five days with no
+   partner in 360_day by `:place_in_year`. So the 165 steps from 1850 to 2014 give an empty axis,
+   and the call succeeds. `:label` keeps those, but drops seven of the twelve noleap month ends, and
+   every step stamped December 31. It's all in `dropped`, but README.md says only that *filling* is
+   meant for daily or finer steps.
+8. **By `:place_in_year`, a monthly mean that's stamped on the 1st can move to the month before.**
+   Of the twelve noleap firsts of 1850, eight do so in 360_day. February, September and November
+   then have two steps each, and August, October and December have none. The shifts are reported,
+   but README.md says only that steps move "to other days of the month".
+9. **A program with `must not panic` can't be released if it calls `align_lossy`.** One call on one
+   step is enough. `stet release` says that "`align_lossy` may panic", at src/alignment.stet:170 and
+   one other place, even after `stet prove deps` passes. README.md says that nothing in the package
+   panics, and I saw no panic. A program that parses, decodes, encodes and calls `convert_lossy` is
+   released with that line, and so is the failing one with `must only panic explicitly` instead.
+10. **A step that's stamped at the end of its interval is paired by the wrong day.** If daily means
+    are stamped at the next midnight, the proleptic_gregorian 2000-02-29 00:00 holds February 28's
+    data. Lining up with noleap by label drops it, and keeps the leap day's data in its place. The
+    report names only the leap day. README.md doesn't say to move such stamps back first.
+11. **Filling from a partial day leaves a hole that isn't reported.** The six-hourly 360_day steps
+    from 1850-01-30 12:00, lined up with noleap by label and filled, give January 31 only 12:00 and
+    18:00. So an even axis gets an 18-hour gap, on a day that looks filled. NOTES.md has the rule.
