@@ -1,0 +1,49 @@
+// Whole jobs, from a file's counts to new ones, done as README.md says.
+
+fn file_units(calendar: Calendar, text: Str) -> Units { Units.parse(calendar, text) }
+
+fn read_file(calendar: Calendar, text: Str, counts: [Int]) -> List<Timestamp> {
+  file = file_units(calendar, text)
+  counts.map(count => file.decode(count))
+}
+
+fn Alignment.counts(self, text: Str) -> List<Int> {
+  @steps.map(step => file_units(step.time.date.calendar, text).encode(step.time))
+}
+
+const ahead_of_utc = "days since 1850-01-01 00:00 +01:00"
+
+test "a file with a zone keeps each day's data on that day" {
+  aligned = align_lossy(read_file(:day_360, ahead_of_utc, [0, 1, 2]), :no_leap, :label, fill: false)
+  expect aligned.counts(ahead_of_utc) == [0, 1, 2]
+  expect aligned.dropped.is_empty() and aligned.shifts.is_empty() and aligned.invented.is_empty()
+}
+
+test "a file with a zone has its own days dropped and filled" {
+  steps = read_file(:day_360, ahead_of_utc, [29, 30, 57, 58, 59, 60])
+  aligned = align_lossy(steps, :no_leap, :label, fill: true)
+  expect aligned.counts(ahead_of_utc) == [29, 30, 31, 58, 59]
+  expect aligned.steps.map(step => step.source) == [0, 0, 1, 2, 5]
+  expect aligned.steps.map(step => step.is_copy) == [false, true, false, false, false]
+  expect aligned.dropped.map(step => step.index) == [3, 4]
+  expect aligned.shifts.is_empty()
+  expect aligned.invented == [Date.new(:no_leap, 1850, 1, 31)]
+}
+
+test "a file that's behind UTC loses its own leap day" {
+  text = "hours since 2000-02-28 18:00 -06:00"
+  steps = read_file(:proleptic_gregorian, text, [0, 24, 48])
+  aligned = align_lossy(steps, :no_leap, :label, fill: false)
+  expect aligned.steps.map(step => step.source) == [0, 2]
+  expect aligned.counts(text) == [0, 24]
+  expect aligned.dropped.map(step => step.index) == [1]
+}
+
+test "a day count runs from the epoch of a file with a zone" {
+  dates = read_file(:day_360, ahead_of_utc, [9, 59]).map(time => time.date)
+  epoch = file_units(:day_360, ahead_of_utc).epoch.date
+  converted = convert_lossy(dates, :no_leap, :day_count(epoch))
+  expect converted.dates.map(date => "{date}") == ["1850-01-10", "1850-03-01"]
+  expect dates.map(date => "{date}") == ["1850-01-10", "1850-02-30"]
+  expect converted.shifts.map(shift => shift.index) == [1]
+}
