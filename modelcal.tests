@@ -47,3 +47,44 @@ test "a day count runs from the epoch of a file with a zone" {
   expect dates.map(date => "{date}") == ["1850-01-10", "1850-02-30"]
   expect converted.shifts.map(shift => shift.index) == [1]
 }
+
+type MinutesAhead = Int where -24 * 60 < it < 24 * 60
+
+fn zone_text(minutes: MinutesAhead) -> Text {
+  sign = if minutes < 0 { "-" } else { "+" }
+  "{sign}{(minutes.abs() / 60).zero_pad(2)}:{(minutes.abs() % 60).zero_pad(2)}"
+}
+
+type DayInEveryMonth = Int where 1 <= it <= 28
+
+test "a file's counts line up and convert as they would if its units had no zone" (
+  from: Calendar,
+  to: Calendar,
+  pairing: Pairing,
+  fill: Bool,
+  year: i16,
+  month: Month,
+  day: DayInEveryMonth,
+  hour: Hour,
+  minutes_ahead: MinutesAhead,
+) {
+  plain = "hours since {year}-{month}-{day} {hour}:00"
+  zoned = "{plain} {zone_text(minutes_ahead)}"
+
+  // These cover more than a year, around the epoch and at every hour of the day.
+  counts = List.filled_by(800, i => 13 * (i - 400))
+  plain_steps = counts.map(count => Units.parse(from, plain).decode(count))
+  zoned_steps = read_file(from, zoned, counts)
+
+  aligned = align_lossy(zoned_steps, to, pairing, fill)
+  expected = align_lossy(plain_steps, to, pairing, fill)
+  expect aligned.counts(zoned)
+    == expected.steps.map(step => Units.parse(to, plain).encode(step.time))
+  expect aligned == expected
+
+  dates = zoned_steps.map(time => time.date)
+  plain_dates = plain_steps.map(time => time.date)
+  expect convert_lossy(dates, to, :label) == convert_lossy(plain_dates, to, :label)
+  expect convert_lossy(dates, to, :day_count(file_units(from, zoned).epoch.date))
+    == convert_lossy(plain_dates, to, :day_count(Date.new(from, year, month, day)))
+}
