@@ -26,6 +26,8 @@
     exactly the steps that were kept.
 11. A count of months or years that I decode encodes back to the same count.
 12. With the same units, a larger count of months or years decodes to a later time.
+13. On a file's own clock, its counts line up and convert just as they would if its units had no
+    zone.
 
 ## Other rules
 - The calendar names `standard`, `gregorian` and `julian` are refused, since in climate files they
@@ -43,8 +45,10 @@
   time.
 - With months or years, a zone's offset other than zero is refused, and so is a float with any
   fraction, even one that's also outside the range of years.
-- Times are in whole seconds of UTC. A zone's offset is taken off as the text is read. Text with a
-  fraction of a second other than zero, with a leap second or with 24:00 is refused.
+- Times are in whole seconds. Except on a file's own clock, they're in UTC, and a zone's offset is
+  taken off as the text is read. Text with a fraction of a second other than zero, with a leap
+  second or with 24:00 is refused.
+- On a file's own clock, the epoch has to be in the range of years as it's written, and not in UTC.
 - `encode` fails if the time isn't a whole number of units from the epoch.
 - With days or shorter units, `decode_rounded` rounds half a second away from the epoch.
 - `encode_rounded` fails if no float would read back as the same second. With days or shorter units,

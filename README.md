@@ -46,7 +46,7 @@ demo/main.stet is a longer example, which `stet run demo/main.stet` builds and r
 | `Calendar` | `parse`, `days_in_year`, `days_in_month` |
 | `Date` | `new`, `parse`, `label`, `day_of_year`, `day_number`, `from_day_number`, `plus_days`, `minus_days`, `plus_months`, `minus_months`, `days_until` |
 | `Timestamp`, a date with a time of day | `parse`, `plus_seconds`, `seconds_until` |
-| `Units` | `parse`, `decode` and `encode` for whole counts, and `decode_rounded` and `encode_rounded` for 64-bit floats, to the nearest second unless they count months or years |
+| `Units` | `parse`, `parse_local` for a file's own clock, `decode` and `encode` for whole counts, and `decode_rounded` and `encode_rounded` for 64-bit floats, to the nearest second unless they count months or years |
 
 Each of these prints as text that its `parse` reads. A call that can't give a right answer fails
 with a `Problem`, as when a date doesn't exist or two dates are in different calendars. Dates have
@@ -79,8 +79,8 @@ These two units have limits that the others don't.
   `:fractional_count`, in every calendar, since readers disagree about what half a month is.
   `encode` and `encode_rounded` fail with `:not_a_whole_number` unless some count decodes to the
   timestamp.
-- **A zone's offset has to be zero.** `Units.parse` refuses any other with `:offset_not_zero`, since
-  the epoch's day of the month may be another in UTC.
+- **A zone's offset has to be zero.** `Units.parse` and `Units.parse_local` refuse any other with
+  `:offset_not_zero`, since the epoch's day of the month may be another in UTC.
 - **A day is never clamped silently.** If a count lands in a month that lacks the epoch's day,
   decoding it fails with `:would_clamp(time)`. So in `months since 1850-01-31`, 2 is March 31, but 1
   fails. To read such a file, catch the problem and take its `time`, which is on the month's last
@@ -100,10 +100,9 @@ whose year, month or day changed.
 - `:day_count(epoch)` keeps the number of days since a date. A daily series stays daily, but its
   dates drift through the seasons.
 
-To keep a file's counts of days or shorter units, pass the epoch's date as the file writes it.
-That's `units.epoch.date`, unless the units have a zone's offset. `units.epoch` is in UTC, so
-`1850-01-01 00:00 +01:00` puts it on the last day of 1849, and counting from there can leave every
-date a day out. Counts of months or years go by the label, so use `:label` for those.
+To keep a file's counts of days or shorter units, read its units with `Units.parse_local`, decode
+the dates with those, and pass `units.epoch.date`. See [Files with a zone](#files-with-a-zone).
+Counts of months or years go by the label, so use `:label` for those.
 
 It converts dates, and knows nothing of their times. If several steps a day land on one date, as
 February 28, 29 and 30 may, their times of day repeat and run backward. To compare runs step by
@@ -123,11 +122,11 @@ fn main() {
   counts = [28.5, 29.5, 30.5]
   temperatures = [271.3, 272.8, 270.1]
 
-  units = Units.parse(calendar, units_text)
+  units = Units.parse_local(calendar, units_text)
   steps = counts.map(count => units.decode_rounded(count))
   aligned = modelcal.align_lossy(steps, :proleptic_gregorian, :label, fill: true)
 
-  new_units = Units.parse(:proleptic_gregorian, units_text)
+  new_units = Units.parse_local(:proleptic_gregorian, units_text)
   new_counts = aligned.steps.map(step => new_units.encode_rounded(step.time))
   new_temperatures = aligned.steps.map(step => temperatures[step.source])
   Console.print("{new_counts}")  // [28.5, 29.5, 30.5, 31.5]
@@ -139,11 +138,12 @@ fn main() {
 }
 ```
 
-The new units can have any epoch, and need another if the new calendar lacks the file's. For counts
-that are integers, use `decode` and `encode`.
+The new units have to be in the file's zone, if it has one. They can have any epoch, and need
+another if the new calendar lacks the file's. For counts that are integers, use `decode` and
+`encode`.
 
-A day has at most one partner in the other calendar, in the same year. Days begin at midnight UTC,
-even if the file's units have a zone.
+A day has at most one partner in the other calendar, in the same year. Days begin at midnight on the
+steps' clock, which is the file's own with `Units.parse_local`, and UTC with `Units.parse`.
 
 - `:label` pairs the days that have the same month and day. Nothing is clamped.
 - `:place_in_year` stretches the 360-day year to the other year's length, and pairs each of its days
@@ -173,6 +173,56 @@ The answer has four lists, each in order. Positions count from 0.
 The call fails with `:step_in_another_calendar(position)` or `:step_not_later(position)` at the
 first step that isn't in the first one's calendar, or isn't later than the one before it. An empty
 axis gives an empty answer, and one that's already in the new calendar comes back unchanged.
+
+## Files with a zone
+There are two ways to read units such as `days since 1850-01-01 00:00 +01:00`. They refuse the same
+malformed zones, and give the same units if there's no zone or its offset is zero.
+
+| Call | Days begin at midnight | The 360_day count 0 is |
+|-|-|-|
+| `Units.parse` | in UTC | 1849-12-30 23:00:00 |
+| `Units.parse_local` | in the units' zone, on the file's own clock | 1850-01-01 00:00:00, as it's written |
+
+**To line a file up or convert its dates, use `parse_local` for both the old units and the new.**
+Its counts then go just where they would if its units had no zone. With `parse`, the days that are
+paired or counted are UTC's, so data can move to another of the file's days with no shift reported.
+
+```stet
+import climate/modelcal { Calendar, Units }
+
+fn main() {
+  // These come from the file.
+  calendar = Calendar.parse("360_day")
+  units_text = "days since 1850-01-01 00:00 +01:00"
+  counts = [0, 1, 2, 9]
+
+  units = Units.parse_local(calendar, units_text)
+  steps = counts.map(count => units.decode(count))
+  aligned = modelcal.align_lossy(steps, :no_leap, :label, fill: false)
+
+  new_units = Units.parse_local(:no_leap, units_text)
+  new_counts = aligned.steps.map(step => new_units.encode(step.time))
+  Console.print("{new_counts} {units_text}")  // [0, 1, 2, 9] days since 1850-01-01 00:00 +01:00
+
+  // Or keep the day count from the file's epoch.
+  dates = steps.map(time => time.date)
+  converted = modelcal.convert_lossy(dates, :no_leap, :day_count(units.epoch.date))
+  Console.print("{converted.dates}")  // [1850-01-01, 1850-01-02, 1850-01-03, 1850-01-10]
+}
+```
+
+**Don't mix a file's own clock with times in UTC or another zone.** Units, timestamps and dates
+don't carry their zone, so nothing stops you, and the answer is out by the offset or by a day. That
+goes for the units from `parse_local`, their epoch, what they decode, and all that you get by lining
+that up or converting it.
+
+- Don't compare those times with others, count between them or put them in one axis, unless the
+  others are on the same clock. `Units.parse` gives UTC, and so does `Timestamp.parse` of text with
+  a zone. To compare the instants of files in different zones, read both with `Units.parse`.
+- Encode them only with units that `parse_local` read from text with the same offset, and give those
+  units no time in UTC.
+- Store new counts under the text that you read their units from. Don't use `"{new_units}"`, which
+  has no zone, so that a reader would take it for UTC. A printed timestamp has none either.
 
 ## Banning the lossy functions
 Both are `restricted`, so a function's `uses` list has to name each one that it calls. A program can

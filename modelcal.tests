@@ -1,14 +1,12 @@
 // Whole jobs, from a file's counts to new ones, done as README.md says.
 
-fn file_units(calendar: Calendar, text: Str) -> Units { Units.parse(calendar, text) }
-
 fn read_file(calendar: Calendar, text: Str, counts: [Int]) -> List<Timestamp> {
-  file = file_units(calendar, text)
+  file = Units.parse_local(calendar, text)
   counts.map(count => file.decode(count))
 }
 
 fn Alignment.counts(self, text: Str) -> List<Int> {
-  @steps.map(step => file_units(step.time.date.calendar, text).encode(step.time))
+  @steps.map(step => Units.parse_local(step.time.date.calendar, text).encode(step.time))
 }
 
 const ahead_of_utc = "days since 1850-01-01 00:00 +01:00"
@@ -41,7 +39,7 @@ test "a file that's behind UTC loses its own leap day" {
 
 test "a day count runs from the epoch of a file with a zone" {
   dates = read_file(:day_360, ahead_of_utc, [9, 59]).map(time => time.date)
-  epoch = file_units(:day_360, ahead_of_utc).epoch.date
+  epoch = Units.parse_local(:day_360, ahead_of_utc).epoch.date
   converted = convert_lossy(dates, :no_leap, :day_count(epoch))
   expect converted.dates.map(date => "{date}") == ["1850-01-10", "1850-03-01"]
   expect dates.map(date => "{date}") == ["1850-01-10", "1850-02-30"]
@@ -85,6 +83,6 @@ test "a file's counts line up and convert as they would if its units had no zone
   dates = zoned_steps.map(time => time.date)
   plain_dates = plain_steps.map(time => time.date)
   expect convert_lossy(dates, to, :label) == convert_lossy(plain_dates, to, :label)
-  expect convert_lossy(dates, to, :day_count(file_units(from, zoned).epoch.date))
+  expect convert_lossy(dates, to, :day_count(Units.parse_local(from, zoned).epoch.date))
     == convert_lossy(plain_dates, to, :day_count(Date.new(from, year, month, day)))
 }

@@ -10,7 +10,7 @@ pub type MinuteOrSecond = Int where 0 <= it <= 59
 
 const seconds_per_day = 86_400
 
-// The time is in UTC, with no leap seconds.
+// The time is in UTC, unless it came from `Units.parse_local`. There are no leap seconds.
 pub data Timestamp {
   date: Date,
   hour: Hour = 0,
@@ -25,6 +25,9 @@ Timestamp is Shown {
   }
 }
 
+// What reading does with a zone's offset. It either takes it off, or leaves the time as written.
+pub type Reading = utc | local
+
 // Reads a date, which may be followed by a time and a zone, as in "1850-01-16 12:00",
 // "1850-01-16T12:00:00Z" or "1992-10-8 15:15:42.0 -6:00". A time in another zone is moved to UTC.
 pub fn Timestamp.parse(calendar: Calendar, text: Str) -> Timestamp fails Problem {
@@ -33,10 +36,15 @@ pub fn Timestamp.parse(calendar: Calendar, text: Str) -> Timestamp fails Problem
   // No part of a second is ever dropped.
   claim if syntax.has_nonzero_fraction(text) { fails }
 
+  parse_timestamp(calendar, text, :utc)
+}
+
+pub fn parse_timestamp(calendar: Calendar, text: Str, reading: Reading) -> Timestamp fails Problem {
   parts = syntax.read_timestamp(text.trim()) else fail :not_a_timestamp(text)
   midnight = Timestamp { date: Date.parse(calendar, parts.date) }
   if parts.has_fraction { fail :fraction_of_a_second(text) }
-  midnight.plus_seconds(parts.second_of_day - parts.seconds_ahead_of_utc)
+  offset = if reading is :utc { parts.seconds_ahead_of_utc } else { 0 }
+  midnight.plus_seconds(parts.second_of_day - offset)
 }
 
 pub fn Timestamp.plus_seconds(self, seconds: Int) -> Timestamp fails Problem {

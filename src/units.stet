@@ -5,7 +5,7 @@ import ./calendars { Calendar, month_length }
 import ./dates { Date, has_month, has_moved_by }
 import ./problems { Problem }
 import ./syntax
-import ./timestamps { Timestamp, has_second_number, second_number }
+import ./timestamps { Reading, Timestamp, has_second_number, parse_timestamp, second_number }
 
 // An F64 holds every whole number up to this one.
 const max_exact_in_float = 1 << 53
@@ -15,7 +15,8 @@ pub type Unit = days | hours | minutes | seconds | months | years
 // The others are calendar months and years, which have no length in seconds.
 pub type FixedUnit = Unit where it is :days | :hours | :minutes | :seconds
 
-// The epoch is in UTC, so if its text had a zone, its date may not be the one that was written.
+// The zone isn't kept. `parse` moves the epoch to UTC, so its date may not be the one that was
+// written, and `parse_local` leaves it as it was written.
 pub data Units { unit: Unit, epoch: Timestamp }
 
 // Prints as "days since 1850-01-01", with the epoch's time unless that's midnight.
@@ -31,8 +32,22 @@ Units is Shown {
 pub fn Units.parse(calendar: Calendar, text: Str) -> Units fails Problem {
   claim if succeeds { result.epoch.date.calendar == calendar }
 
+  parse_units(calendar, text, :utc)
+}
+
+// Reads units as `parse` does, but on the file's own clock: the count 0 is the epoch as it's
+// written, and days begin at midnight in its zone. Neither the units nor their timestamps say which
+// zone that is, so don't mix them with times in UTC or another zone, and store new counts under the
+// units' original text.
+pub fn Units.parse_local(calendar: Calendar, text: Str) -> Units fails Problem {
+  claim if succeeds { result.epoch.date.calendar == calendar }
+
+  parse_units(calendar, text, :local)
+}
+
+fn parse_units(calendar: Calendar, text: Str, reading: Reading) -> Units fails Problem {
   (unit, epoch) = syntax.read_units(text.trim()) else fail :not_units(text)
-  units = Units { unit: parse_unit(unit), epoch: Timestamp.parse(calendar, epoch) }
+  units = Units { unit: parse_unit(unit), epoch: parse_timestamp(calendar, epoch, reading) }
 
   // Moving the epoch to UTC can change its day of the month, and so where each count lands.
   if months_in(units.unit) is not none and syntax.has_offset(epoch) {

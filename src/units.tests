@@ -314,6 +314,48 @@ test "any other offset is refused with months and years, and only with them" {
   }
 }
 
+test "only ordinary reading moves the epoch to UTC" {
+  text = "days since 1850-01-01 00:00 +01:00"
+  expect "{Units.parse(:day_360, text).decode(0)}" == "1849-12-30 23:00:00"
+  expect "{Units.parse_local(:day_360, text).decode(0)}" == "1850-01-01 00:00:00"
+}
+
+test "on a file's own clock, the epoch is as it's written" (unit: FixedUnit, epoch: Timestamp) {
+  zone = each("", "Z", " UTC", " 0:00", "+01:00", " -6", " +0530", " +23:59", " -23:59")
+  expect Units.parse_local(epoch.date.calendar, "{unit.name} since {epoch}{zone}")
+    == Units { unit, epoch }
+}
+
+test "on a file's own clock, an epoch needn't be within the range of years in UTC" {
+  (epoch, zone) = each(("{-max_year}-01-01 00:00", "+1"), ("{max_year}-12-31 23:59", "-1"))
+  expect Units.parse(:no_leap, "days since {epoch} {zone}") fails :out_of_range
+  expect Units.parse_local(:no_leap, "days since {epoch} {zone}")
+    == Units.parse(:no_leap, "days since {epoch}")
+}
+
+test "what ordinary reading refuses is refused on a file's own clock too" {
+  (text, expected) = each(
+    ("days since 1850-01-01 00:00 +25:00", Problem.not_a_timestamp("1850-01-01 00:00 +25:00")),
+    ("days since 1850-01-01 00:00 EST", Problem.not_a_timestamp("1850-01-01 00:00 EST")),
+    ("days since 1850-01-01 -6:00", Problem.not_a_timestamp("1850-01-01 -6:00")),
+    ("months since 1850-01-01 00:00 +01:00", Problem.offset_not_zero(:months)),
+    ("years since 1850-01-01 12:00 -0001", Problem.offset_not_zero(:years)),
+    ("days since 1850-1-1 0:0:0.5 +1", Problem.fraction_of_a_second("1850-1-1 0:0:0.5 +1")),
+    ("days since 1850-02-29 00:00 +1", Problem.no_such_date(:no_leap, 1850, 2, 29)),
+    ("weeks since Tuesday", Problem.unknown_unit("weeks")),
+    ("days", Problem.not_units("days")),
+  )
+  expect Units.parse(:no_leap, text) fails problem and problem == expected
+  expect Units.parse_local(:no_leap, text) fails problem and problem == expected
+}
+
+test "on a file's own clock, a count that would clamp still fails" {
+  units = Units.parse_local(:no_leap, "months since 1850-01-31{each("", " 00:00 +00:00")}")
+  clamped = Timestamp.parse(:no_leap, "1850-02-28")
+  expect units.decode(1) fails :would_clamp(time) and time == clamped
+  expect units.encode(clamped) fails :not_a_whole_number(:months)
+}
+
 expect Units.parse(:no_leap, "months since 1850-01") fails :not_a_timestamp("1850-01")
 expect Units.parse(:no_leap, "common_years since 1850-01-01") fails :unknown_unit("common_years")
 
