@@ -285,7 +285,12 @@ These hold in all four calendars, for every date in the range of years.
 - The text that's printed for a calendar, a date, a timestamp or units reads back as the same value.
   A printed date that's read as a timestamp gives that day's midnight.
 - `Timestamp.parse` never accepts a fraction of a second other than zero. `Units.parse` reads its
-  epoch with that call, but the proof doesn't cover that step.
+  epoch with the same code, as does `Units.parse_local`, but the proof doesn't cover that step.
+- If `Units.parse_local` accepts an epoch that's written as the package prints a timestamp, with any
+  zone after it, the units have that very epoch. So the zone can't change how their counts decode,
+  line up or convert. Other spellings of the epoch are only tested.
+- `Units.parse_local` accepts all that `Units.parse` does, and the two give the same units just when
+  the offset that was read is zero.
 
 **Panics**
 

@@ -33,6 +33,15 @@ pub fn read_timestamp(text: Str) -> TimestampParts? {
       and is_in_utc_at(parts, clock_seconds(text.bytes[text.size - 8..]))
   }
 
+  claim every size in 0..text.size {
+    if is_plain_timestamp(text.bytes[..size])
+        and is_start_of_zone(text[size])
+        and result is some(parts) {
+      parts.date == text.bytes[..size - 9]
+        and parts.second_of_day == clock_seconds(text.bytes[size - 8..size])
+    }
+  }
+
   claim if result is some(parts) and has_nonzero_fraction(text) { parts.has_fraction }
 
   (date, after_date) = split_after(text, date_bytes)
@@ -147,6 +156,8 @@ pub spec fn is_plain_timestamp(text: [u8]) -> Bool {
     and text[text.size - 9] == ' '
     and is_plain_clock(text[text.size - 8..])
 }
+
+pub spec fn is_start_of_zone(byte: u8) -> Bool { byte is ' ' | '+' | '-' | 'Z' }
 
 // Whether text is a lowercase word of this size, " since " and an epoch.
 pub spec fn is_plain_units(text: [u8], unit_size: Int) -> Bool {
