@@ -86,3 +86,44 @@ test "a file's counts line up and convert as they would if its units had no zone
   expect convert_lossy(dates, to, :day_count(Units.parse_local(from, zoned).epoch.date))
     == convert_lossy(plain_dates, to, :day_count(Date.new(from, year, month, day)))
 }
+
+// Takes a monthly or yearly axis to another calendar.
+fn move_long_steps(steps: [Timestamp], to: Calendar) -> (List<Timestamp>, List<Shift>) {
+  aligned = align_lossy(steps, to, :place_in_year, fill: false)
+  (aligned.steps.map(step => step.time), aligned.shifts)
+}
+
+test "a yearly file keeps one step in each year" {
+  (stamp, new_stamp, shift_count) = each(("07-02", "07-02", 0), ("12-31", "12-30", 165))
+  steps = read_file(:no_leap, "years since 1850-{stamp} 12:00", List.filled_by(165, i => i))
+  (times, shifts) = move_long_steps(steps, :day_360)
+  expect times.size == 165
+  for i, time in times {
+    expect time == Timestamp.parse(:day_360, "{1850 + i}-{new_stamp} 12:00")
+  }
+
+  expect shifts.size == shift_count
+}
+
+test "the first of each month stays in its month, even in a file with a zone" {
+  steps = each(
+    read_file(:no_leap, "months since 1850-01-01", List.filled_by(12, i => i)),
+    read_file(:no_leap, ahead_of_utc, [0, 31, 59, 90, 120, 151, 181, 212, 243, 273, 304, 334]),
+  )
+  (times, shifts) = move_long_steps(steps, :day_360)
+  expect times.map(time => Int(time.date.month)) == [1, 2, 3, 4, 5, 6, 7, 8, 9, 10, 11, 12]
+  for i, time in times { expect time == Timestamp.parse(:day_360, "1850-{i + 1}-01") }
+  expect shifts.is_empty()
+}
+
+test "the last day of each month stays in its month" {
+  counts = [30, 58, 89, 119, 150, 180, 211, 242, 272, 303, 333, 364]
+  steps = read_file(:no_leap, "days since 1850-01-01 12:00", counts)
+  (times, shifts) = move_long_steps(steps, :day_360)
+  expect times.size == 12
+  for i, time in times {
+    expect time == Timestamp.parse(:day_360, "1850-{i + 1}-{if i == 1 { 28 } else { 30 }} 12:00")
+  }
+
+  expect shifts.map(shift => shift.index) == [0, 2, 4, 6, 7, 9, 11]
+}
