@@ -127,3 +127,31 @@ test "the last day of each month stays in its month" {
 
   expect shifts.map(shift => shift.index) == [0, 2, 4, 6, 7, 9, 11]
 }
+
+test "a monthly or yearly step keeps its month and time of day, whichever day it's stamped on" (
+  from: Calendar,
+  to: Calendar,
+  year: i16,
+  hour: Hour,
+  minute: MinuteOrSecond,
+  second: MinuteOrSecond,
+) {
+  (months_apart, first_month) = each((1, 1), (12, 2), (12, 7), (12, 12))
+  for day in 1..=31 {
+    steps = List.filled_by(24, i => {
+      first = Date.new(from, year, first_month, 1).plus_months(i * months_apart).date()
+      date = first.plus_days(min(day, from.days_in_month(first.year, first.month)) - 1)
+      Timestamp { date, hour, minute, second }
+    })
+
+    (times, shifts) = move_long_steps(steps, to)
+    expect times.size == steps.size
+    for i, time in times {
+      before = steps[i].date
+      expect (time.date.calendar, time.date.year, time.date.month)
+        == (to, before.year, before.month)
+      expect (time.hour, time.minute, time.second) == (hour, minute, second)
+      expect shifts.any(shift => shift.index == i) == (time.date.day != before.day)
+    }
+  }
+}
