@@ -3,8 +3,8 @@
 Date arithmetic in the calendars of climate models, as a Stet package. It reads time units such as
 `days since 1850-01-01`, adds and subtracts days and months, counts the days between dates and
 prints the results. Moving dates to another calendar drops or invents days, so that has two marked
-functions of its own. One converts dates, and the other lines up a run's whole time axis. Both
-report every date that they shifted.
+functions of its own. One converts dates, and the other lines up a run's axis of daily or
+finer steps. Both report every date that they shifted.
 
 | Calendar | Names in a file | Days in a year |
 |-|-|-|
@@ -105,12 +105,52 @@ the dates with those, and pass `units.epoch.date`. See [Files with a zone](#file
 Counts of months or years go by the label, so use `:label` for those.
 
 It converts dates, and knows nothing of their times. If several steps a day land on one date, as
-February 28, 29 and 30 may, their times of day repeat and run backward. To compare runs step by
-step, line up the axis instead.
+February 28, 29 and 30 may, their times of day repeat and run backward. To compare runs of daily
+or finer steps, line up the axis instead.
+
+## Converting a monthly or yearly axis
+Convert its dates by `:label`, and give each its time of day back. Every step keeps its year, its
+month and its position, so the data stays as it is. A day that the new month lacks becomes that
+month's last, and is reported as shifted. This works whichever unit the file counts in.
+
+```stet
+import climate/modelcal { Calendar, Timestamp, Units }
+
+fn main() {
+  // These come from the file. Its steps are at noon on the last day of each month.
+  calendar = Calendar.parse("noleap")
+  units_text = "days since 1850-01-01"
+  counts = [30.5, 58.5, 89.5]
+
+  units = Units.parse_local(calendar, units_text)
+  steps = counts.map(count => units.decode_rounded(count))
+  converted = modelcal.convert_lossy(steps.map(time => time.date), :day_360, :label)
+
+  var times = List<Timestamp>()
+  for i, date in converted.dates { times.push(Timestamp { ..steps[i], date }) }
+  Console.print("{times}")  // [1850-01-30 12:00:00, 1850-02-28 12:00:00, 1850-03-30 12:00:00]
+  Console.print("shifted {converted.shifts.map(shift => shift.index)}")  // shifted [0, 2]
+
+  new_units = Units.parse_local(:day_360, units_text)
+  Console.print("{times.map(time => new_units.encode_rounded(time))}")  // [29.5, 57.5, 89.5]
+}
+```
+
+The file's own units won't do for the new counts if the new calendar lacks their epoch, as 360_day
+lacks that of `years since 1850-12-31`, or if they count months or years and a step isn't on the
+epoch's day. Those calls fail. Count in days instead, from an epoch that the new calendar has, and
+in the file's zone.
 
 ## Lining up a time axis
 `align_lossy(steps, to, pairing, fill)` takes a run's timestamps to another calendar, and says which
-step's data goes with each new one. This is the whole job, from a file's counts to new ones:
+step's data goes with each new one.
+
+**Lining up is for daily or finer steps, with or without filling.** It goes by the day that a step
+is stamped on, and a stamp doesn't say what period it stands for. So a monthly or yearly mean may be
+dropped, moved to another month or copied, and the call still succeeds.
+[Convert such an axis by label](#converting-a-monthly-or-yearly-axis) instead.
+
+This is the whole job, from a file's counts to new ones:
 
 ```stet
 import climate/modelcal { Calendar, Units }
@@ -156,10 +196,6 @@ A day of the new calendar with no partner is *invented* if it directly follows a
 step, or another invented day, even at the end of the axis. Without filling, it stays empty. With
 filling, it gets a copy of every step of the last kept day before it, at the same times of day. A
 hole that the input already had is neither reported nor filled.
-
-**Filling is meant for daily or finer steps.** A monthly mean that's stamped on the 30th would be
-copied to the 31st like any other step. To write an axis in months or years again, pair by `:label`,
-since `:place_in_year` moves steps to other days of the month.
 
 The answer has four lists, each in order. Positions count from 0.
 

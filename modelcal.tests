@@ -89,8 +89,10 @@ test "a file's counts line up and convert as they would if its units had no zone
 
 // Takes a monthly or yearly axis to another calendar.
 fn move_long_steps(steps: [Timestamp], to: Calendar) -> (List<Timestamp>, List<Shift>) {
-  aligned = align_lossy(steps, to, :place_in_year, fill: false)
-  (aligned.steps.map(step => step.time), aligned.shifts)
+  converted = convert_lossy(steps.map(time => time.date), to, :label)
+  var times = List<Timestamp>()
+  for i, date in converted.dates { times.push(Timestamp { ..steps[i], date }) }
+  (times, converted.shifts)
 }
 
 test "a yearly file keeps one step in each year" {

@@ -23,7 +23,10 @@ pub data Alignment {
 //
 // A day of the new calendar with no partner is invented if it directly follows a day with a kept
 // step, or another invented day. With `fill`, it gets a copy of each step of the last kept day
-// before it. That's meant for daily or finer steps.
+// before it.
+//
+// With or without filling, this is for daily or finer steps. A monthly or yearly step may be
+// dropped or change its month, so take those through `convert_lossy` by label instead.
 pub restricted fn align_lossy(
   steps: [Timestamp],
   to: Calendar,
