@@ -28,6 +28,7 @@
 12. With the same units, a larger count of months or years decodes to a later time.
 13. On a file's own clock, its counts line up and convert just as they would if its units had no
     zone.
+14. Nothing in the package keeps my program from being released if it promises not to panic.
 
 ## Other rules
 - The calendar names `standard`, `gregorian` and `julian` are refused, since in climate files they

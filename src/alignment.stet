@@ -111,6 +111,7 @@ fn kept_steps(steps: [Timestamp], to: Calendar, pairing: Pairing) -> List<NewSte
   proved require is_axis(steps)
 
   claim keeps_the_paired_steps(steps, result, to, pairing)
+  claim every step in result { step.source < steps.size }
   claim every step in result { not step.is_copy }
   claim every j in 0..result.size {
     every i in 0..j { result[i].source < result[j].source }
@@ -161,7 +162,9 @@ fn dropped_steps(steps: [Timestamp], to: Calendar, pairing: Pairing) -> List<Dro
 }
 
 fn shifted_steps(steps: [Timestamp], kept: [NewStep]) -> List<Shift> {
-  proved require every step in kept { step.source < steps.size and not step.is_copy }
+  // The index below needs a plain `require`, since a user's build can't prove it from a proved one.
+  require every step in kept { step.source < steps.size }
+  proved require every step in kept { not step.is_copy }
   proved require every j in 0..kept.size {
     every i in 0..j { kept[i].source < kept[j].source }
   }
@@ -247,6 +250,8 @@ fn with_copies(kept: [NewStep], from: Calendar, pairing: Pairing) -> List<NewSte
 }
 
 fn day_with_copies(day: [NewStep], from: Calendar, pairing: Pairing) -> List<NewStep> {
+  // As in `shifted_steps`, the index needs a plain `require`.
+  require day.size > 0
   proved require is_one_day(day)
 
   claim has_the_copies(day, result, from, pairing)
