@@ -1,11 +1,7 @@
 # Notes
 
 ## Open questions
-- What should a count of months or years decode to when its month lacks the epoch's day, as 1 does
-  in `months since 1850-01-31`? The ticket asks for a plain timestamp, which couldn't say that the
-  day was clamped, and rule 5 says that I'm always told. So for now just those counts fail, with a
-  problem that holds the clamped timestamp. A file that's stamped at each month's end meets this. To
-  decode them silently, rule 5 and SPEC.md would need an exception.
+None.
 
 ## What must always hold
 1. A date that I turn into a day count and back is the same date, in every calendar.
