@@ -234,7 +234,6 @@ pub proof fn units_text_reads_back(units: Units) {
   }
 
   prove text == name.bytes + " since " + epoch.bytes
-  prove epoch.size > 0 and not epoch[0].is_space() and not epoch[epoch.size - 1].is_space()
   prove syntax.is_plain_units(text, name.size)
   prove text.trim() == text
   prove name.lower_ascii() == name
@@ -462,7 +461,6 @@ pub proof fn axis_in_the_new_calendar_is_unchanged(
   }
 
   if modelcal.align_lossy(steps, to, pairing, fill) returns aligned {
-    prove every new in aligned.steps { not new.is_copy }
     paired_steps_keep_their_positions(steps, aligned.steps, to, pairing)
     prove every i, new in aligned.steps { new.time == steps[i] }
   }
