@@ -11,7 +11,7 @@ fn compare_with_no_leap(heading: Str, dates: [Date], keep: Keep)
 
 fn main() {
   // A netCDF file has these as its time variable's attributes and values.
-  units = Units.parse(Calendar.parse("360_day"), "days since 1850-01-01")
+  units = Units.parse_local(Calendar.parse("360_day"), "days since 1850-01-01")
   counts = [57.5, 58.5, 59.5, 60.5]
 
   times = counts.map(count => units.decode_rounded(count))

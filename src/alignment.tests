@@ -135,7 +135,8 @@ test "a daily 360-day run from 1850 to 2014 is filled to every Gregorian day" {
 
 test "a file's counts become counts in the new calendar with their data, as README.md shows" {
   text = "days since 1850-01-01"
-  (units, new_units) = (Units.parse(:day_360, text), Units.parse(:proleptic_gregorian, text))
+  (units, new_units) =
+    (Units.parse_local(:day_360, text), Units.parse_local(:proleptic_gregorian, text))
   temperatures = [271.3, 272.8, 270.1]
   steps = [28.5, 29.5, 30.5].map(count => units.decode_rounded(count))
   aligned = align_lossy(steps, :proleptic_gregorian, :label, fill: true)
