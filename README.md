@@ -349,8 +349,8 @@ These hold in all four calendars, for every date in the range of years.
   yearly axis gives each step its time of day back.
 - That Gregorian dates agree with the standard library's.
 - That a program that begins with `must not panic` is released, whichever of the package's calls it
-  makes. test/no_panic.sh releases one that makes them all. Such a program's own indexes have to be
-  proved too, so look a step's data up with `temperatures.get(step.source)`.
+  makes. slow/no_panic.sh, which is run by hand, releases one that makes them all. Such a program's
+  own indexes have to be proved too, so look a step's data up with `temperatures.get(step.source)`.
 - That lining up is quick, both for 165 years of hourly steps, which take seconds at most, and for a
   few steps that are far apart.
 

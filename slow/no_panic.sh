@@ -1,23 +1,18 @@
 #!/bin/sh
 # A separate program that adds the package and begins with `must not panic` has to be released. The
 # package's own line doesn't show that, since a user's build proves the guards again from outside.
+# Run this from the package's folder. It takes over a minute with an empty cache.
 set -eu
 
 package=$PWD
 project=$(mktemp -d)
 trap 'rm -rf "$project"' EXIT
 cd "$project"
-mkdir src
+mkdir -p src/one_step
 head -n 1 "$package/package.stet" > package.stet
 stet add "$package" climate/modelcal
 
-# Releases the program on standard input as out/main.
-release() {
-  cat > src/main.stet
-  stet release
-}
-
-release <<'END'
+cat > src/one_step/main.stet <<'END'
 must not panic
 
 import climate/modelcal { Timestamp }
@@ -28,9 +23,8 @@ fn main() {
   Console.print("{aligned.steps.map(step => step.time)}")
 }
 END
-test "$(out/main)" = "[1850-01-30 12:00:00, 1850-01-31 12:00:00]"
 
-release <<'END'
+cat > src/main.stet <<'END'
 must not panic
 
 import climate/modelcal { Calendar, Date, Month, Pairing, Timestamp, Units }
@@ -88,6 +82,9 @@ fn main() -> u8 {
   if is_done { 0 } else { 2 }
 }
 END
+
+stet release
+test "$(out/one_step)" = "[1850-01-30 12:00:00, 1850-01-31 12:00:00]"
 out/main 360_day noleap 'hours since 1850-01-01 00:00 +01:00' 1850-01-01 3 1850-01-30 1850-02-30
 
 # A call that's added to the package has to be added to that program.
