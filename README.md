@@ -3,8 +3,8 @@
 Date arithmetic in the calendars of climate models, as a Stet package. It reads time units such as
 `days since 1850-01-01`, adds and subtracts days and months, counts the days between dates and
 prints the results. Moving dates to another calendar drops or invents days, so that has two marked
-functions of its own. One converts dates, and the other lines up a run's axis of daily or
-finer steps. Both report every date that they shifted.
+functions of its own. One converts dates, and the other lines up a run's axis of daily or finer
+steps. Both report every date that they shifted.
 
 | Calendar | Names in a file | Days in a year |
 |-|-|-|
@@ -105,12 +105,12 @@ the dates with those, and pass `units.epoch.date`. See [Files with a zone](#file
 Counts of months or years go by the label, so use `:label` for those.
 
 It converts dates, and knows nothing of their times. If several steps a day land on one date, as
-February 28, 29 and 30 may, their times of day repeat and run backward. To compare runs of daily
-or finer steps, line up the axis instead.
+February 28, 29 and 30 may, their times of day repeat and run backward. To compare runs of daily or
+finer steps, line up the axis instead.
 
 ## Converting a monthly or yearly axis
 Convert its dates by `:label`, and give each its time of day back. Every step keeps its year, its
-month and its position, so the data stays as it is. A day that the new month lacks becomes that
+month and its position, so the data needn't move. A day that the new month lacks becomes that
 month's last, and is reported as shifted. This works whichever unit the file counts in.
 
 ```stet
@@ -322,9 +322,9 @@ These hold in all four calendars, for every date in the range of years.
   A printed date that's read as a timestamp gives that day's midnight.
 - `Timestamp.parse` never accepts a fraction of a second other than zero. `Units.parse` reads its
   epoch with the same code, as does `Units.parse_local`, but the proof doesn't cover that step.
-- If `Units.parse_local` accepts an epoch that's written as the package prints a timestamp, with any
-  zone after it, the units have that very epoch. So the zone can't change how their counts decode,
-  line up or convert. Other spellings of the epoch are only tested.
+- If `Units.parse_local` accepts units that are spelled like `days since 1850-01-01 00:00:00`, with
+  any offset after them, it gives that very unit and epoch. So the offset can't change how their
+  counts decode, line up or convert. Other spellings are only tested.
 - `Units.parse_local` accepts all that `Units.parse` does, and the two give the same units just when
   the offset that was read is zero.
 
