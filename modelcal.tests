@@ -46,6 +46,19 @@ test "a day count runs from the epoch of a file with a zone" {
   expect converted.shifts.map(shift => shift.index) == [1]
 }
 
+test "means that are stamped at their ends lose the leap day's only if they're moved back first" {
+  ends = ["2000-02-29", "2000-03-01", "2000-03-02"].map(
+    text => Timestamp.parse(:proleptic_gregorian, text)
+  )
+  expect align_lossy(ends, :no_leap, :label, fill: false).dropped.map(step => step.index) == [0]
+
+  starts = ends.map(time => time.plus_seconds(-86_400))
+  aligned = align_lossy(starts, :no_leap, :label, fill: false)
+  expect aligned.dropped.map(step => step.index) == [1]
+  expect aligned.steps.map(step => "{step.time.plus_seconds(86_400)} from {step.source}")
+    == ["2000-03-01 00:00:00 from 0", "2000-03-02 00:00:00 from 2"]
+}
+
 type MinutesAhead = Int where -24 * 60 < it < 24 * 60
 
 fn zone_text(minutes: MinutesAhead) -> Text {

@@ -87,6 +87,20 @@ test "invented days stay empty, or each gets every step of the day before them" 
   ]
 }
 
+test "filling from a partial day copies only its times, and the hole isn't reported" {
+  steps = axis(:day_360, ["1850-01-30 12:00", "1850-01-30 18:00", "1850-02-01 00:00"])
+  aligned = align_lossy(steps, :no_leap, :label, fill: true)
+  expect aligned.described() == [
+    "1850-01-30 12:00:00 from 0",
+    "1850-01-30 18:00:00 from 1",
+    "1850-01-31 12:00:00 copied from 0",
+    "1850-01-31 18:00:00 copied from 1",
+    "1850-02-01 00:00:00 from 2",
+  ]
+  expect aligned.invented_text() == ["1850-01-31"]
+  expect aligned.dropped.is_empty() and aligned.shifts.is_empty()
+}
+
 test "a leap day is invented only after a day with a kept step" {
   steps = axis(:no_leap, ["2000-02-28 06:00", "2000-03-01 06:00"])
   aligned = align_lossy(steps, :proleptic_gregorian, :place_in_year, fill: false)

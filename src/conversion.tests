@@ -51,6 +51,21 @@ test "no dates convert to no dates" {
   expect convert_lossy([], :day_360, :label) == Conversion { dates: [], shifts: [] }
 }
 
+test "with no dates, the new calendar needn't have the epoch" {
+  epoch = Date.new(:day_360, 1850, 2, 30)
+  expect convert_lossy([], :no_leap, :day_count(epoch)) == Conversion { dates: [], shifts: [] }
+}
+
+test "dates of two calendars convert together by label, but not by the day count" {
+  mixed = [Date.new(:day_360, 2001, 2, 30), Date.new(:no_leap, 2001, 3, 31)]
+  converted = convert_lossy(mixed, :all_leap, :label)
+  expect converted.dates == [Date.new(:all_leap, 2001, 2, 29), Date.new(:all_leap, 2001, 3, 31)]
+  expect described(converted.shifts) == ["0: 2001-02-30 to 2001-02-29"]
+
+  keep = Keep.day_count(Date.new(:day_360, 2001, 1, 1))
+  expect convert_lossy(mixed, :all_leap, keep) fails :different_calendars(:day_360, :no_leap)
+}
+
 test "an epoch has to be in the dates' calendar, and have a label that the new one has" {
   date = Date.new(:day_360, 1850, 2, 30)
   expect convert_lossy([date], :no_leap, :day_count(date)) fails :no_such_date(

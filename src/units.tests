@@ -87,6 +87,15 @@ test "a float is rounded to the nearest second" {
   expect "{Units.parse(:no_leap, "days since 1850-01-01").decode_rounded(count)}" == expected
 }
 
+test "a 32-bit float is widened, so it may decode to another time than the file meant" {
+  units = Units.parse(:no_leap, "days since 1850-01-01")
+  wide = 60_000.0 + 1.0 / 24.0
+  narrow = F32(wide)
+  expect F64(narrow) == 60_000.04296875
+  expect "{units.decode_rounded(wide)}" == "2014-05-21 01:00:00"
+  expect "{units.decode_rounded(narrow)}" == "2014-05-21 01:01:53"
+}
+
 test "half a second rounds away from the epoch" {
   units = Units.parse(:no_leap, "seconds since 1850-01-01")
   expect units.decode_rounded(2.5) == units.decode(3)
@@ -347,6 +356,38 @@ test "what ordinary reading refuses is refused on a file's own clock too" {
   )
   expect Units.parse(:no_leap, text) fails problem and problem == expected
   expect Units.parse_local(:no_leap, text) fails problem and problem == expected
+}
+
+test "the unit and `since` may be in capitals, and T, Z and UTC have to be" {
+  text = "DAYS SINCE 1850-01-01T00:00Z"
+  expect "{Units.parse(:no_leap, text)}" == "days since 1850-01-01"
+  expect "{Units.parse_local(:no_leap, text)}" == "days since 1850-01-01"
+
+  epoch = each("1850-01-01 00:00 utc", "1850-01-01t00:00", "1850-01-01T00:00z")
+  expect Units.parse(:no_leap, "days since {epoch}") fails :not_a_timestamp(_)
+  expect Units.parse_local(:no_leap, "days since {epoch}") fails :not_a_timestamp(_)
+}
+
+test "an epoch is refused for its date, then for its fraction, and then for its offset" {
+  (epoch, expected) = each(
+    ("1850-02-30 00:00:00.5 +01:00", Problem.no_such_date(:no_leap, 1850, 2, 30)),
+    ("1850-02-28 00:00:00.5 +01:00", Problem.fraction_of_a_second("1850-02-28 00:00:00.5 +01:00")),
+    ("1850-02-28 00:00:00.0 +01:00", Problem.offset_not_zero(:months)),
+  )
+  expect Units.parse(:no_leap, "months since {epoch}") fails problem and problem == expected
+  expect Units.parse_local(:no_leap, "months since {epoch}") fails problem and problem == expected
+}
+
+test "an epoch that's out of range in UTC is refused for that before its offset" {
+  text = "months since -99999999999-01-01 00:00 +01:00"
+  expect Units.parse(:no_leap, text) fails :out_of_range
+  expect Units.parse_local(:no_leap, text) fails :offset_not_zero(:months)
+}
+
+test "units print their epoch on the clock that they were read on, with no zone" {
+  text = "hours since 2000-02-28 18:00 -06:00"
+  expect "{Units.parse(:no_leap, text)}" == "hours since 2000-03-01"
+  expect "{Units.parse_local(:no_leap, text)}" == "hours since 2000-02-28 18:00:00"
 }
 
 test "on a file's own clock, a count that would clamp still fails" {
