@@ -3,11 +3,12 @@
 import ./modelcal { Calendar, Date, Keep, NewStep, Pairing, Timestamp, Units }
 import ./src/calendars { max_year, month_length }
 import ./src/dates { day_number_names_one_date, day_numbers_are_in_order }
+import ./src/floats { nearest_seconds }
 import ./src/partners {
   gap_stays_in_its_year, has_partner, is_in_gap_after, partner, partners_keep_their_order,
 }
 import ./src/syntax
-import ./src/units { FixedUnit, has_fixed_length, nearest_seconds, unit_length }
+import ./src/units { FixedUnit, has_fixed_length, unit_length }
 
 pub proof fn day_number_round_trips(date: Date) {
   claim Date.from_day_number(date.calendar, date.day_number()) == date

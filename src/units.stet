@@ -1,87 +1,29 @@
 // The units of a time axis, such as "days since 1850-01-01", which turn its numbers into timestamps
-// and back.
+// and back. Each call here says what it promises, and hands the work to fixed_counts.stet or
+// month_counts.stet.
+
+part units_rules, units_text
 
 import ./calendars { Calendar, month_length }
 import ./dates { Date, has_month, has_moved_by }
+import ./fixed_counts
+import ./floats { float_count, nearest_seconds }
+import ./month_counts
 import ./problems { Problem }
 import ./syntax
 import ./timestamps { Reading, Timestamp, has_second_number, parse_timestamp, second_number }
 
-// An F64 holds every whole number up to this one.
-const max_exact_in_float = 1 << 53
-
 pub type Unit = days | hours | minutes | seconds | months | years
 
-// The others are calendar months and years, which have no length in seconds.
+// A unit is either a fixed number of seconds or a number of calendar months.
 pub type FixedUnit = Unit where it is :days | :hours | :minutes | :seconds
+pub type MonthUnit = Unit where it is :months | :years
+
+fn is_in_months(unit: Unit) -> Bool { unit is :months | :years }
 
 // The zone isn't kept. `parse` moves the epoch to UTC, so its date may not be the one that was
 // written, and `parse_local` leaves it as it was written.
 pub data Units { unit: Unit, epoch: Timestamp }
-
-// Prints as "days since 1850-01-01", with the epoch's time unless that's midnight.
-Units is Shown {
-  fn text(self) -> Text {
-    is_midnight = @epoch == Timestamp { date: @epoch.date }
-    if is_midnight { "{@unit.name} since {@epoch.date}" } else { "{@unit.name} since {@epoch}" }
-  }
-}
-
-// Reads "UNIT since EPOCH". The epoch is anything that `Timestamp.parse` reads, except that with
-// months or years, a zone's offset has to be zero.
-pub fn Units.parse(calendar: Calendar, text: Str) -> Units fails Problem {
-  claim if succeeds { result.epoch.date.calendar == calendar }
-
-  parse_units(calendar, text, :utc)
-}
-
-// Reads units as `parse` does, but on the file's own clock: the count 0 is the epoch as it's
-// written, and days begin at midnight in its zone. Neither the units nor their timestamps say which
-// zone that is, so don't mix them with times in UTC or another zone, and store new counts under the
-// units' original text.
-pub fn Units.parse_local(calendar: Calendar, text: Str) -> Units fails Problem {
-  claim if succeeds { result.epoch.date.calendar == calendar }
-
-  parse_units(calendar, text, :local)
-}
-
-fn parse_units(calendar: Calendar, text: Str, reading: Reading) -> Units fails Problem {
-  (unit, epoch) = syntax.read_units(text.trim()) else fail :not_units(text)
-  units = Units { unit: parse_unit(unit), epoch: parse_timestamp(calendar, epoch, reading) }
-
-  // Moving the epoch to UTC can change its day of the month, and so where each count lands.
-  if months_in(units.unit) is not none and syntax.has_offset(epoch) {
-    fail :offset_not_zero(units.unit)
-  }
-
-  units
-}
-
-fn parse_unit(name: Str) -> Unit fails Problem {
-  match name.lower_ascii() {
-    "days" | "day" | "d" => :days
-    "hours" | "hour" | "hrs" | "hr" | "h" => :hours
-    "minutes" | "minute" | "mins" | "min" => :minutes
-    "seconds" | "second" | "secs" | "sec" | "s" => :seconds
-    "months" | "month" => :months
-    "years" | "year" => :years
-    else => fail :unknown_unit(name)
-  }
-}
-
-table seconds_in(unit: FixedUnit) -> Int {
-  :days             => 86_400
-  :hours            => 3600
-  :minutes          => 60
-  :seconds          => 1
-  :months or :years => never
-}
-
-table months_in(unit: Unit) -> Int? {
-  :months                                 => 1
-  :years                                  => 12
-  :days or :hours or :minutes or :seconds => none
-}
 
 // Returns the timestamp that's this many units after the epoch. A count of months or years fails
 // with `:would_clamp` if it lands in a month that lacks the epoch's day.
@@ -107,18 +49,10 @@ pub fn Units.decode(self, count: Int) -> Timestamp fails Problem {
     }
   }
 
-  if months_in(@unit) is some(length) {
-    return months_after(@epoch, count.checked_mul(length) else fail :out_of_range)
-  }
-
-  @epoch.plus_seconds(count.checked_mul(seconds_in(@unit)) else fail :out_of_range)
-}
-
-// A caller is always told when adding months clamps the day, and a Timestamp can't say so.
-fn months_after(epoch: Timestamp, months: Int) -> Timestamp fails Problem {
-  match epoch.date.plus_months(months) {
-    :exact(date) => Timestamp { ..epoch, date }
-    :clamped(date) => fail :would_clamp(Timestamp { ..epoch, date })
+  if is_in_months(@unit) {
+    month_counts.decode(@epoch, @unit, count)
+  } else {
+    fixed_counts.decode(@epoch, @unit, count)
   }
 }
 
@@ -142,18 +76,11 @@ pub fn Units.encode(self, time: Timestamp) -> Int fails Problem {
     }
   }
 
-  if months_in(@unit) is some(length) {
-    months = @epoch.date.months_until(time.date)
-    is_whole = months % length == 0
-      and time.date.day == @epoch.date.day
-      and time == Timestamp { ..@epoch, date: time.date }
-    if not is_whole { fail :not_a_whole_number(@unit) }
-    return months / length
+  if is_in_months(@unit) {
+    month_counts.encode(@epoch, @unit, time)
+  } else {
+    fixed_counts.encode(@epoch, @unit, time)
   }
-
-  seconds = @epoch.seconds_until(time)
-  if seconds % seconds_in(@unit) != 0 { fail :not_a_whole_number(@unit) }
-  seconds / seconds_in(@unit)
 }
 
 // Decodes a count that's stored as a float, such as 15.5 days. It rounds to the nearest second,
@@ -185,41 +112,11 @@ pub fn Units.decode_rounded(self, count: F64) -> Timestamp fails Problem {
   }
 
   if not count.is_finite() { fail :not_finite }
-  if months_in(@unit) is not none {
-    if count != count.trunc() { fail :fractional_count(@unit) }
-    return @decode(count.to_int() else fail :out_of_range)
+  if is_in_months(@unit) {
+    month_counts.decode_float(@epoch, @unit, count)
+  } else {
+    fixed_counts.decode_rounded(@epoch, @unit, count)
   }
-
-  @epoch.plus_seconds(nearest_seconds(count, @unit) else fail :out_of_range)
-}
-
-// Returns the whole number of seconds that's nearest to a count, or none if that isn't an Int.
-pub fn nearest_seconds(count: F64, unit: FixedUnit) -> Int? {
-  spec seconds = count * F64(unit_length(unit))
-
-  claim never panics
-
-  // No two timestamps are as many as 7e18 seconds apart.
-  claim if count.abs() <= F64(7_000_000_000_000_000_000 / unit_length(unit)) { result is not none }
-
-  // Without this, the next claim would allow any answer where `seconds` overflows to infinity.
-  claim if result is not none { count.abs() <= 1e19 }
-
-  // What's allowed beyond half a second is for the rounding of floats, including the claim's own.
-  claim if result is some(nearest) {
-    (F64(nearest) - seconds).abs() <= 0.5 + 1e-9 + 1e-15 * seconds.abs()
-  }
-
-  // Only the fraction is multiplied as a float, so a large count loses no precision.
-  whole = try count.to_int()
-  prove count.trunc() == F64(whole)
-  prove (count - count.trunc()).abs() <= 1.001
-  prove (count - F64(whole)).abs() <= 1.001
-  rounded = ((count - F64(whole)) * F64(seconds_in(unit))).round()
-  prove -86_500.0 <= rounded <= 86_500.0
-  fraction = rounded.to_int() else never
-  prove -86_500 <= fraction <= 86_500
-  whole.checked_mul(seconds_in(unit))?.checked_add(fraction)
 }
 
 // Returns the number of units from the epoch to a timestamp, as a float that `decode_rounded` turns
@@ -240,57 +137,9 @@ pub fn Units.encode_rounded(self, time: Timestamp) -> F64 fails Problem {
     if @encode(time) returns whole { succeeds and identical(result, F64(whole)) } else { fails }
   }
 
-  // The range of years has few enough months for a float to hold any count of them exactly.
-  if months_in(@unit) is not none { return F64(@encode(time)) }
-
-  seconds = @epoch.seconds_until(time)
-  count = float_count(seconds, @unit)
-  if nearest_seconds(count, @unit) != seconds { fail :too_far_for_a_float }
-  count
-}
-
-// Returns a number of seconds as a count of units.
-pub fn float_count(seconds: Int, unit: FixedUnit) -> F64 {
-  claim if -max_exact_in_float <= seconds <= max_exact_in_float {
-    identical(result, F64(seconds) / F64(unit_length(unit)))
+  if is_in_months(@unit) {
+    month_counts.encode_float(@epoch, @unit, time)
+  } else {
+    fixed_counts.encode_rounded(@epoch, @unit, time)
   }
-
-  length = seconds_in(unit)
-  if -max_exact_in_float <= seconds <= max_exact_in_float { return F64(seconds) / F64(length) }
-
-  // Making a float of this many seconds would round them, and the division would round them again.
-  F64(seconds / length) + F64(seconds % length) / F64(length)
-}
-
-// These define the units for the claims, and share nothing with the code above.
-
-pub spec fn has_fixed_length(unit: Unit) -> Bool { unit is not :months | :years }
-
-// A unit's length in seconds.
-pub spec fn unit_length(unit: FixedUnit) -> Int {
-  match unit {
-    :days => 24 * 60 * 60
-    :hours => 60 * 60
-    :minutes => 60
-    :seconds => 1
-    :months | :years => never
-  }
-}
-
-// The length in months of a unit that has none in seconds.
-pub spec fn unit_months(unit: Unit) -> Int {
-  if unit is :years { 12 } else { 1 }
-}
-
-// Whether the month that's this many after a date's is long enough for the date's day.
-pub spec fn has_its_day_after(date: Date, months: Int) -> Bool {
-  passed = date.month - 1 + months
-  date.day
-    <= month_length(date.calendar, date.year + passed.floor_div(12), passed.floor_mod(12) + 1)
-}
-
-// Whether a time is this many months after the epoch, on the same day and at the same time of day.
-pub spec fn is_months_after(epoch: Timestamp, months: Int, time: Timestamp) -> Bool {
-  has_moved_by(epoch.date, months, :exact(time.date))
-    and (time.hour, time.minute, time.second) == (epoch.hour, epoch.minute, epoch.second)
 }
