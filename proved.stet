@@ -3,7 +3,7 @@
 import ./modelcal { Calendar, Date, Keep, NewStep, Pairing, Timestamp, Units }
 import ./src/calendars { max_year, month_length }
 import ./src/dates { day_number_names_one_date, day_numbers_are_in_order }
-import ./src/floats { nearest_seconds }
+import ./src/floats { max_rounded_seconds, nearest_seconds }
 import ./src/partners {
   gap_stays_in_its_year, has_partner, is_in_gap_after, partner, partners_keep_their_order,
 }
@@ -154,7 +154,7 @@ proof fn count_rounds_back(seconds: Int, unit: FixedUnit) {
 
   count = F64(seconds) / F64(unit_length(unit))
   scaled = count * F64(unit_length(unit))
-  prove count.abs() <= F64(7_000_000_000_000_000_000 / unit_length(unit)) by { cases unit }
+  prove count.abs() <= F64(max_rounded_seconds / unit_length(unit)) by { cases unit }
   prove (scaled - F64(seconds)).abs() <= 0.075 by { cases unit }
   if nearest_seconds(count, unit) is some(nearest) {
     prove scaled.abs() <= 3.2e14

@@ -1,19 +1,22 @@
 // Rounding between whole seconds and a float that counts days or shorter units.
 
 import ./fixed_counts { seconds_in }
+import ./timestamps { seconds_in_all_years }
 import ./units { FixedUnit, unit_length }
 
 // An F64 holds every whole number up to this one.
 const max_exact_in_float = 1 << 53
+
+// `nearest_seconds` has an answer this far from the epoch. That's further than any timestamp can
+// be, with an eighth to spare for the rounding of floats.
+pub const max_rounded_seconds = seconds_in_all_years + seconds_in_all_years / 8
 
 // Returns the whole number of seconds that's nearest to a count, or none if that isn't an Int.
 pub fn nearest_seconds(count: F64, unit: FixedUnit) -> Int? {
   spec seconds = count * F64(unit_length(unit))
 
   claim never panics
-
-  // No two timestamps are as many as 7e18 seconds apart.
-  claim if count.abs() <= F64(7_000_000_000_000_000_000 / unit_length(unit)) { result is not none }
+  claim if count.abs() <= F64(max_rounded_seconds / unit_length(unit)) { result is not none }
 
   // Without this, the next claim would allow any answer where `seconds` overflows to infinity.
   claim if result is not none { count.abs() <= 1e19 }

@@ -1,6 +1,6 @@
 // A date with a time of day. Model output needs one, since a daily mean is stamped at noon.
 
-import ./calendars { Calendar }
+import ./calendars { Calendar, max_year }
 import ./dates { Date, has_day_number }
 import ./problems { Problem }
 import ./syntax
@@ -9,6 +9,9 @@ pub type Hour = Int where 0 <= it <= 23
 pub type MinuteOrSecond = Int where 0 <= it <= 59
 
 const seconds_per_day = 86_400
+
+// The length of the whole range of years, in the longest calendar. Any two timestamps are closer.
+pub const seconds_in_all_years = (2 * max_year + 1) * 366 * 24 * 60 * 60
 
 // The time is in UTC, unless it came from `Units.parse_local`. There are no leap seconds.
 pub data Timestamp {
@@ -66,7 +69,7 @@ pub fn Timestamp.seconds_until(self, other: Timestamp) -> Int fails Problem {
   claim if succeeds { result == second_number(other) - second_number(self) }
 
   // So a count that's too large for `nearest_seconds` is outside the range of years.
-  claim if succeeds { result.abs() < 6_400_000_000_000_000_000 }
+  claim if succeeds { result.abs() < seconds_in_all_years }
 
   @date.days_until(other.date) * seconds_per_day + other.second_of_day() - @second_of_day()
 }
