@@ -9,6 +9,20 @@ fn Alignment.counts(self, text: Str) -> List<Int> {
   @steps.map(step => Units.parse_local(step.time.date.calendar, text).encode(step.time))
 }
 
+// test/readme.sh runs README.md's own copy of this job. This one holds the answer still when that
+// page is rewritten, and is the only job here with floats and data.
+test "a file's float counts become counts in the new calendar, with their data" {
+  text = "days since 1850-01-01"
+  (units, new_units) =
+    (Units.parse_local(:day_360, text), Units.parse_local(:proleptic_gregorian, text))
+  temperatures = [271.3, 272.8, 270.1]
+  steps = [28.5, 29.5, 30.5].map(count => units.decode_rounded(count))
+  aligned = align_lossy(steps, :proleptic_gregorian, :label, fill: true)
+  expect aligned.steps.map(step => new_units.encode_rounded(step.time)) == [28.5, 29.5, 30.5, 31.5]
+  expect aligned.steps.map(step => temperatures[step.source]) == [271.3, 272.8, 272.8, 270.1]
+  expect aligned.invented == [Date.new(:proleptic_gregorian, 1850, 1, 31)]
+}
+
 const ahead_of_utc = "days since 1850-01-01 00:00 +01:00"
 
 test "a file with a zone keeps each day's data on that day" {

@@ -147,16 +147,17 @@ test "a daily 360-day run from 1850 to 2014 is filled to every Gregorian day" {
   expect (aligned.dropped.size, aligned.shifts.size, aligned.invented.size) == counts
 }
 
-test "a file's counts become counts in the new calendar with their data, as README.md shows" {
-  text = "days since 1850-01-01"
-  (units, new_units) =
-    (Units.parse_local(:day_360, text), Units.parse_local(:proleptic_gregorian, text))
-  temperatures = [271.3, 272.8, 270.1]
-  steps = [28.5, 29.5, 30.5].map(count => units.decode_rounded(count))
-  aligned = align_lossy(steps, :proleptic_gregorian, :label, fill: true)
-  expect aligned.steps.map(step => new_units.encode_rounded(step.time)) == [28.5, 29.5, 30.5, 31.5]
-  expect aligned.steps.map(step => temperatures[step.source]) == [271.3, 272.8, 272.8, 270.1]
-  expect aligned.invented_text() == ["1850-01-31"]
+// README.md warns against this, since a monthly step can be dropped or change its month. But
+// nothing stops a caller, and where no day is at risk, the answer has to stay right in both units.
+test "a monthly axis isn't refused, and is kept if each of its days has a partner" {
+  units = Units.parse(:no_leap, "months since 2000-01-01")
+  steps = [0, 1, 2].map(count => units.decode(count))
+  aligned = align_lossy(steps, :proleptic_gregorian, :label, fill: false)
+
+  days = Units.parse(:proleptic_gregorian, "days since 2000-01-01")
+  months = Units.parse(:proleptic_gregorian, "months since 2000-01-01")
+  expect aligned.steps.map(step => days.encode(step.time)) == [0, 31, 60]
+  expect aligned.steps.map(step => months.encode(step.time)) == [0, 1, 2]
 }
 
 test "an empty axis gives an empty answer" {

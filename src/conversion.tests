@@ -90,7 +90,11 @@ test "a day count that runs past the last year is refused" {
   ) fails :out_of_range
 }
 
-test "keeping the day count from a file's epoch as it's written gives the dates of its counts" (
+// The last two tests read a zone with `Units.parse`, which README.md warns against for converting.
+// modelcal.tests has the right way, with `parse_local`. A caller who wants dates in UTC has to pick
+// the written epoch out by hand, as the first test does, and the second shows why.
+
+test "dates in UTC keep their counts if the day count runs from the epoch as it's written" (
   source: Calendar,
   to: Calendar,
   hours: i32,

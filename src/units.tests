@@ -1,4 +1,3 @@
-import ../modelcal
 import ./calendars { max_year }
 import ./dates { Date }
 
@@ -265,17 +264,6 @@ test "a count of years reaches the end of the range of years, and no further" {
   expect "{units.decode(99_999_999_999)}" == "99999999999-01-01 00:00:00"
   expect units.decode(each(100_000_000_000, 9_223_372_036_854_775_807)) fails :out_of_range
   expect units.decode_rounded(1e300) fails :out_of_range
-}
-
-test "a monthly axis is lined up with another calendar, and written in days or months" {
-  units = Units.parse(:no_leap, "months since 2000-01-01")
-  steps = [0, 1, 2].map(count => units.decode(count))
-  aligned = modelcal.align_lossy(steps, :proleptic_gregorian, :label, fill: false)
-
-  days = Units.parse(:proleptic_gregorian, "days since 2000-01-01")
-  months = Units.parse(:proleptic_gregorian, "months since 2000-01-01")
-  expect aligned.steps.map(step => days.encode(step.time)) == [0, 31, 60]
-  expect aligned.steps.map(step => months.encode(step.time)) == [0, 1, 2]
 }
 
 test "a count whose month lacks the epoch's day isn't clamped silently" {
