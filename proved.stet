@@ -280,6 +280,8 @@ pub proof fn what_reads_in_utc_reads_on_its_own_clock(calendar: Calendar, text: 
       and syntax.read_units(text.trim()) is some((_, epoch))
       and (local == units) == not syntax.has_offset(epoch)
   }
+
+  if Units.parse(calendar, text) returns units { day_number_names_one_date(units.epoch.date) }
 }
 
 // The harm that a conversion must never do is to change a date, or to merge two, without saying so.

@@ -4,13 +4,14 @@ const word_bytes = ascii_set_where(byte => not byte.is_space())
 const date_bytes = ascii_set("0123456789-")
 const time_bytes = ascii_set("0123456789:.")
 
-type SecondOfDay = Int where 0 <= it < 86_400
+pub type SecondOfDay = Int where 0 <= it < 86_400
+pub type Offset = Int where -86_400 < it < 86_400
 
 pub data TimestampParts {
   date: Str,
   second_of_day: SecondOfDay = 0,
   has_fraction: Bool = false,  // A fraction that's all zeros doesn't count.
-  seconds_ahead_of_utc: Int where -86_400 < it < 86_400 = 0,
+  seconds_ahead_of_utc: Offset = 0,
 }
 
 // Splits YEAR-MONTH-DAY. The year stays as text, since it may have too many digits for an Int.
@@ -33,6 +34,7 @@ pub fn read_timestamp(text: Str) -> TimestampParts? {
       and is_in_utc_at(parts, clock_seconds(text.bytes[text.size - 8..]))
   }
 
+  // Whatever zone follows a plain timestamp, its date and time are read as they're written.
   claim every size in 0..text.size {
     if is_plain_timestamp(text.bytes[..size])
         and is_start_of_zone(text[size])
@@ -58,11 +60,6 @@ pub fn read_timestamp(text: Str) -> TimestampParts? {
     has_fraction: fraction is some(digits) and digits.bytes.any(digit => digit != '0'),
     seconds_ahead_of_utc: try read_zone(zone.trim_start()),
   }
-}
-
-// Whether text is a timestamp whose zone is ahead of UTC or behind it.
-pub fn has_offset(text: Str) -> Bool {
-  read_timestamp(text.trim()) is some(parts) and parts.seconds_ahead_of_utc != 0
 }
 
 // Splits UNIT since EPOCH.
@@ -133,6 +130,8 @@ fn is_digits(text: Str) -> Bool {
   not text.is_empty() and text.bytes.all(byte => byte.is_digit())
 }
 
+// These definitions are for the claims above and the laws about text.
+
 // Whether a decimal point anywhere in the text is followed by a number other than zero.
 pub spec fn has_nonzero_fraction(text: [u8]) -> Bool {
   any point in 0..text.size {
@@ -142,7 +141,15 @@ pub spec fn has_nonzero_fraction(text: [u8]) -> Bool {
   }
 }
 
-// The other claims above are about the plain forms, which are the ones that the package prints.
+// Whether text is a timestamp whose zone is ahead of UTC or behind it.
+pub spec fn has_offset(text: Str) -> Bool {
+  read_timestamp(text.trim()) is some(parts) and parts.seconds_ahead_of_utc != 0
+}
+
+// Whether a zone can begin with this byte, straight after a time.
+pub spec fn is_start_of_zone(byte: u8) -> Bool { byte is ' ' | '+' | '-' | 'Z' }
+
+// The rest define the plain forms, which are the ones that the package prints. None has a zone.
 
 // Whether text has only the bytes that a date is written with.
 pub spec fn is_plain_date(text: [u8]) -> Bool {
@@ -156,8 +163,6 @@ pub spec fn is_plain_timestamp(text: [u8]) -> Bool {
     and text[text.size - 9] == ' '
     and is_plain_clock(text[text.size - 8..])
 }
-
-pub spec fn is_start_of_zone(byte: u8) -> Bool { byte is ' ' | '+' | '-' | 'Z' }
 
 // Whether text is a lowercase word of this size, " since " and an epoch.
 pub spec fn is_plain_units(text: [u8], unit_size: Int) -> Bool {

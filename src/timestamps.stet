@@ -28,9 +28,6 @@ Timestamp is Shown {
   }
 }
 
-// What reading does with a zone's offset. It either takes it off, or leaves the time as written.
-pub type Reading = utc | local
-
 // Reads a date, which may be followed by a time and a zone, as in "1850-01-16 12:00",
 // "1850-01-16T12:00:00Z" or "1992-10-8 15:15:42.0 -6:00". A time in another zone is moved to UTC.
 pub fn Timestamp.parse(calendar: Calendar, text: Str) -> Timestamp fails Problem {
@@ -39,15 +36,7 @@ pub fn Timestamp.parse(calendar: Calendar, text: Str) -> Timestamp fails Problem
   // No part of a second is ever dropped.
   claim if syntax.has_nonzero_fraction(text) { fails }
 
-  parse_timestamp(calendar, text, :utc)
-}
-
-pub fn parse_timestamp(calendar: Calendar, text: Str, reading: Reading) -> Timestamp fails Problem {
-  parts = syntax.read_timestamp(text.trim()) else fail :not_a_timestamp(text)
-  midnight = Timestamp { date: Date.parse(calendar, parts.date) }
-  if parts.has_fraction { fail :fraction_of_a_second(text) }
-  offset = if reading is :utc { parts.seconds_ahead_of_utc } else { 0 }
-  midnight.plus_seconds(parts.second_of_day - offset)
+  ZonedTime.parse(calendar, text).in_utc()
 }
 
 pub fn Timestamp.plus_seconds(self, seconds: Int) -> Timestamp fails Problem {
@@ -59,8 +48,7 @@ pub fn Timestamp.plus_seconds(self, seconds: Int) -> Timestamp fails Problem {
 
   total = @second_of_day().checked_add(seconds) else fail :out_of_range
   date = @date.plus_days(total.floor_div(seconds_per_day))
-  rest = total.floor_mod(seconds_per_day)
-  Timestamp { date, hour: rest / 3600, minute: rest % 3600 / 60, second: rest % 60 }
+  time_on(date, total.floor_mod(seconds_per_day))
 }
 
 // The result is negative if the other timestamp is the earlier one.
@@ -75,6 +63,38 @@ pub fn Timestamp.seconds_until(self, other: Timestamp) -> Int fails Problem {
 }
 
 fn Timestamp.second_of_day(self) -> Int { 3600 * @hour + 60 * @minute + @second }
+
+fn time_on(date: Date, seconds: syntax.SecondOfDay) -> Timestamp {
+  Timestamp { date, hour: seconds / 3600, minute: seconds % 3600 / 60, second: seconds % 60 }
+}
+
+// A time as its text gives it, with its zone's offset not yet taken off. The package's users never
+// see one, since each call that reads text chooses a clock for it.
+pub type ZonedTime {
+  date: Date,
+  second_of_day: syntax.SecondOfDay,
+  pub readonly seconds_ahead_of_utc: syntax.Offset,
+}
+
+// `syntax.read_timestamp` only takes the text apart. This also finds its date in a calendar, and
+// says why text is refused.
+pub fn ZonedTime.parse(calendar: Calendar, text: Str) -> ZonedTime fails Problem {
+  parts = syntax.read_timestamp(text.trim()) else fail :not_a_timestamp(text)
+  date = Date.parse(calendar, parts.date)
+  if parts.has_fraction { fail :fraction_of_a_second(text) }
+  ZonedTime {
+    date,
+    second_of_day: parts.second_of_day,
+    seconds_ahead_of_utc: parts.seconds_ahead_of_utc,
+  }
+}
+
+pub fn ZonedTime.as_written(self) -> Timestamp { time_on(@date, @second_of_day) }
+
+// This fails if the offset takes the time out of the range of years.
+pub fn ZonedTime.in_utc(self) -> Timestamp fails Problem {
+  Timestamp { date: @date }.plus_seconds(@second_of_day - @seconds_ahead_of_utc)
+}
 
 // The number of seconds since the start of year 0.
 pub spec fn second_number(time: Timestamp) -> Int {

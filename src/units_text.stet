@@ -15,7 +15,10 @@ Units is Shown {
 pub fn Units.parse(calendar: Calendar, text: Str) -> Units fails Problem {
   claim if succeeds { result.epoch.date.calendar == calendar }
 
-  parse_units(calendar, text, :utc)
+  (unit, zoned) = parse_unit_and_epoch(calendar, text)
+  epoch = zoned.in_utc()
+  check_offset(unit, zoned)
+  Units { unit, epoch }
 }
 
 // Reads units as `parse` does, but on the file's own clock: the count 0 is the epoch as it's
@@ -25,17 +28,19 @@ pub fn Units.parse(calendar: Calendar, text: Str) -> Units fails Problem {
 pub fn Units.parse_local(calendar: Calendar, text: Str) -> Units fails Problem {
   claim if succeeds { result.epoch.date.calendar == calendar }
 
-  parse_units(calendar, text, :local)
+  (unit, zoned) = parse_unit_and_epoch(calendar, text)
+  check_offset(unit, zoned)
+  Units { unit, epoch: zoned.as_written() }
 }
 
-fn parse_units(calendar: Calendar, text: Str, reading: Reading) -> Units fails Problem {
+fn parse_unit_and_epoch(calendar: Calendar, text: Str) -> (Unit, ZonedTime) fails Problem {
   (unit, epoch) = syntax.read_units(text.trim()) else fail :not_units(text)
-  units = Units { unit: parse_unit(unit), epoch: parse_timestamp(calendar, epoch, reading) }
+  (parse_unit(unit), ZonedTime.parse(calendar, epoch))
+}
 
-  // Moving the epoch to UTC can change its day of the month, and so where each count lands.
-  if is_in_months(units.unit) and syntax.has_offset(epoch) { fail :offset_not_zero(units.unit) }
-
-  units
+// Moving the epoch to UTC can change its day of the month, and so where each count of months lands.
+fn check_offset(unit: Unit, epoch: ZonedTime) fails Problem {
+  if is_in_months(unit) and epoch.seconds_ahead_of_utc != 0 { fail :offset_not_zero(unit) }
 }
 
 fn parse_unit(name: Str) -> Unit fails Problem {
