@@ -481,18 +481,7 @@ proof fn paired_steps_keep_their_positions(
 
   claim kept.size == steps.size and every i, new in kept { new.source == i }
 
-  prove every j in 0..kept.size {
-    every i in 0..j { kept[i].source < kept[j].source }
-  } by {
-    partners_keep_their_order(
-      steps[kept[i].source].date,
-      steps[kept[j].source].date,
-      kept[i].time.date,
-      kept[j].time.date,
-      pairing,
-    )
-  }
-
+  modelcal.sources_rise_with_times(steps, kept, to, pairing)
   rising_sources_count_up(kept, steps.size)
 }
 
@@ -502,10 +491,7 @@ proof fn rising_sources_count_up(kept: [NewStep], size: Int) {
     any new in kept { new.source == i }
   }
 
-  require every j in 0..kept.size {
-    every i in 0..j { kept[i].source < kept[j].source }
-  }
-
+  require modelcal.sources_rise(kept)
   decreases size
 
   claim kept.size == size and every i, new in kept { new.source == i }

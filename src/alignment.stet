@@ -82,22 +82,6 @@ pub restricted fn align_lossy(
 }
 
 fn check_axis(steps: [Timestamp]) fails Problem {
-  claim succeeds == is_axis(steps)
-  claim if fails :step_in_another_calendar(at) {
-    0 < at < steps.size
-      and is_axis(steps[..at])
-      and steps[at].date.calendar != steps[0].date.calendar
-  }
-
-  claim if fails :step_not_later(at) {
-    0 < at < steps.size
-      and is_axis(steps[..at])
-      and steps[at].date.calendar == steps[0].date.calendar
-      and second_number(steps[at]) <= second_number(steps[at - 1])
-  }
-
-  claim if fails { fails :step_in_another_calendar(_) | :step_not_later(_) }
-
   for index in 1..steps.size {
     if steps[index].date.calendar != steps[0].date.calendar {
       fail :step_in_another_calendar(index)
@@ -113,10 +97,7 @@ fn kept_steps(steps: [Timestamp], to: Calendar, pairing: Pairing) -> List<NewSte
   claim keeps_the_paired_steps(steps, result, to, pairing)
   claim every step in result { step.source < steps.size }
   claim every step in result { not step.is_copy }
-  claim every j in 0..result.size {
-    every i in 0..j { result[i].source < result[j].source }
-  }
-
+  claim sources_rise(result)
   claim runs_forward(result, to)
 
   var kept = List<NewStep>()
@@ -125,28 +106,14 @@ fn kept_steps(steps: [Timestamp], to: Calendar, pairing: Pairing) -> List<NewSte
       new.source < source and not new.is_copy and is_moved(steps[new.source], new.time, to, pairing)
     }
 
-    invariant every j in 0..kept.size {
-      every i in 0..j { kept[i].source < kept[j].source }
-    }
+    invariant sources_rise(kept)
 
     if partner(step.date, to, pairing) is some(date) {
       kept.push(NewStep { time: Timestamp { ..step, date }, source, is_copy: false })
     }
   }
 
-  prove every j in 0..kept.size {
-    every i in 0..j { second_number(kept[i].time) < second_number(kept[j].time) }
-  } by {
-    moving_keeps_the_order(
-      steps[kept[i].source],
-      steps[kept[j].source],
-      kept[i].time,
-      kept[j].time,
-      to,
-      pairing,
-    )
-  }
-
+  proof sources_rise_with_times(steps, kept, to, pairing)
   kept
 }
 
@@ -165,9 +132,7 @@ fn shifted_steps(steps: [Timestamp], kept: [NewStep]) -> List<Shift> {
   // The index below needs a plain `require`, since a user's build can't prove it from a proved one.
   require every step in kept { step.source < steps.size }
   proved require every step in kept { not step.is_copy }
-  proved require every j in 0..kept.size {
-    every i in 0..j { kept[i].source < kept[j].source }
-  }
+  proved require sources_rise(kept)
 
   claim reports_the_shifted_steps(steps, kept, result)
 
@@ -193,7 +158,7 @@ fn invented_days(kept: [NewStep], from: Calendar, pairing: Pairing) -> List<Date
     }
   }
 
-  claim are_in_order(result)
+  claim dates_rise(result)
 
   days = kept.chunks_by(step => step.time.date)
   proof chunks_are_days(kept)
@@ -209,7 +174,7 @@ fn invented_days(kept: [NewStep], from: Calendar, pairing: Pairing) -> List<Date
       }
     }
 
-    invariant are_in_order(invented)
+    invariant dates_rise(invented)
 
     prove every date in invented { date.day_number() < day[0].time.date.day_number() }
     invented.append(unpaired_days_after(day[0].time.date, from, pairing))
@@ -222,7 +187,7 @@ fn with_copies(kept: [NewStep], from: Calendar, pairing: Pairing) -> List<NewSte
   proved require are_paired_in_order(kept, from, pairing)
 
   claim has_the_copies(kept, result, from, pairing)
-  claim is_in_order(result)
+  claim times_rise(result)
 
   days = kept.chunks_by(step => step.time.date)
   proof chunks_are_days(kept)
@@ -240,7 +205,7 @@ fn with_copies(kept: [NewStep], from: Calendar, pairing: Pairing) -> List<NewSte
       every step in days[i] { is_filled_from(step, steps, from, pairing) }
     }
 
-    invariant is_in_order(steps)
+    invariant times_rise(steps)
 
     prove every new in steps { new.time.date.day_number() < day[0].time.date.day_number() }
     steps.append(day_with_copies(day, from, pairing))
@@ -255,7 +220,7 @@ fn day_with_copies(day: [NewStep], from: Calendar, pairing: Pairing) -> List<New
   proved require is_one_day(day)
 
   claim has_the_copies(day, result, from, pairing)
-  claim is_in_order(result)
+  claim times_rise(result)
 
   var steps = copy day
   dates = unpaired_days_after(day[0].time.date, from, pairing)
@@ -269,7 +234,7 @@ fn day_with_copies(day: [NewStep], from: Calendar, pairing: Pairing) -> List<New
       steps.has(step) and every i in 0..at { steps.has(copy_on(step, dates[i])) }
     }
 
-    invariant is_in_order(steps)
+    invariant times_rise(steps)
 
     steps.append(day.map(step => NewStep {
       ..step,

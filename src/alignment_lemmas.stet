@@ -1,9 +1,9 @@
-// The definitions and lemmas that only the proofs in alignment.stet need.
+// The definitions and lemmas that only the proofs about lining up need.
 
 part of modelcal
 
 spec fn are_paired_in_order(kept: [NewStep], from: Calendar, pairing: Pairing) -> Bool {
-  is_in_order(kept) and every step in kept {
+  times_rise(kept) and every step in kept {
     step.time.date.calendar == kept[0].time.date.calendar
       and has_partner(step.time.date, from, pairing)
   }
@@ -38,27 +38,40 @@ spec fn has_the_copies(
 }
 
 spec fn is_one_day(day: [NewStep]) -> Bool {
-  day.size > 0 and is_in_order(day) and every step in day { step.time.date == day[0].time.date }
+  day.size > 0 and times_rise(day) and every step in day { step.time.date == day[0].time.date }
 }
 
-proof fn moving_keeps_the_order(
-  a: Timestamp,
-  b: Timestamp,
-  new_a: Timestamp,
-  new_b: Timestamp,
+// Moving steps to their partners keeps them in order.
+internal proof fn sources_rise_with_times(
+  steps: [Timestamp],
+  kept: [NewStep],
   to: Calendar,
   pairing: Pairing,
 ) {
-  require a.date.calendar == b.date.calendar, second_number(a) < second_number(b)
-  require is_moved(a, new_a, to, pairing), is_moved(b, new_b, to, pairing)
+  require is_axis(steps)
+  require every new in kept {
+    new.source < steps.size and is_moved(steps[new.source], new.time, to, pairing)
+  }
 
-  claim second_number(new_a) < second_number(new_b)
+  claim sources_rise(kept) == times_rise(kept)
 
-  partners_keep_their_order(a.date, b.date, new_a.date, new_b.date, pairing)
+  prove every a in kept {
+    every b in kept {
+      (a.source < b.source) == (second_number(a.time) < second_number(b.time))
+    }
+  } by {
+    partners_keep_their_order(
+      steps[a.source].date,
+      steps[b.source].date,
+      a.time.date,
+      b.time.date,
+      pairing,
+    )
+  }
 }
 
 proof fn chunks_are_days(kept: [NewStep]) {
-  require is_in_order(kept),
+  require times_rise(kept),
     every step in kept { step.time.date.calendar == kept[0].time.date.calendar }
   decreases kept.size
 

@@ -10,16 +10,29 @@ pub spec fn is_axis(steps: [Timestamp]) -> Bool {
     }
 }
 
-pub spec fn runs_forward(steps: [NewStep], calendar: Calendar) -> Bool {
-  (every step in steps { step.time.date.calendar == calendar }) and every j in 0..steps.size {
+// To rise is to be strictly in order, with no repeats.
+
+pub spec fn times_rise(steps: [NewStep]) -> Bool {
+  every j in 0..steps.size {
     every i in 0..j { second_number(steps[i].time) < second_number(steps[j].time) }
   }
 }
 
-pub spec fn is_in_order(steps: [NewStep]) -> Bool {
+internal spec fn sources_rise(steps: [NewStep]) -> Bool {
   every j in 0..steps.size {
-    every i in 0..j { second_number(steps[i].time) < second_number(steps[j].time) }
+    every i in 0..j { steps[i].source < steps[j].source }
   }
+}
+
+pub spec fn dates_rise(dates: [Date]) -> Bool {
+  every j in 0..dates.size {
+    every i in 0..j { dates[i].day_number() < dates[j].day_number() }
+  }
+}
+
+// What `is_axis` says of the input, for the new steps and a given calendar.
+pub spec fn runs_forward(steps: [NewStep], calendar: Calendar) -> Bool {
+  (every step in steps { step.time.date.calendar == calendar }) and times_rise(steps)
 }
 
 pub spec fn has_same_time_of_day(a: Timestamp, b: Timestamp) -> Bool {
@@ -111,7 +124,7 @@ pub spec fn reports_the_invented_days(
         if is_invented_after(step, day, to, pairing) { invented.has(day) }
       }
     })
-    and are_in_order(invented)
+    and dates_rise(invented)
 }
 
 // Each step is copied to the days that are invented after its own, and to no other.
@@ -135,10 +148,4 @@ pub spec fn fills_the_invented_days(
         }
       }
     }
-}
-
-pub spec fn are_in_order(dates: [Date]) -> Bool {
-  every j in 0..dates.size {
-    every i in 0..j { dates[i].day_number() < dates[j].day_number() }
-  }
 }
