@@ -71,14 +71,10 @@ pub restricted fn align_lossy(
 
   check_axis(steps)
   first = steps.first() else return Alignment { steps: [], dropped: [], shifts: [], invented: [] }
-  from = first.date.calendar
   kept = kept_steps(steps, to, pairing)
-  Alignment {
-    dropped: dropped_steps(steps, to, pairing),
-    shifts: shifted_steps(steps, kept),
-    invented: invented_days(kept, from, pairing),
-    steps: if fill { with_copies(kept, from, pairing) } else { kept },
-  }
+  shifts = shifted_steps(steps, kept)
+  (new_steps, invented) = invent_days(kept, first.date.calendar, pairing, fill)
+  Alignment { steps: new_steps, dropped: dropped_steps(steps, to, pairing), shifts, invented }
 }
 
 fn check_axis(steps: [Timestamp]) fails Problem {
@@ -145,88 +141,82 @@ fn shifted_steps(steps: [Timestamp], kept: [NewStep]) -> List<Shift> {
   shifts
 }
 
-fn invented_days(kept: [NewStep], from: Calendar, pairing: Pairing) -> List<Date> {
+// Returns the new steps and the invented days. Without filling, those steps are just the kept ones.
+fn invent_days(
+  take kept: List<NewStep>,
+  from: Calendar,
+  pairing: Pairing,
+  fill: Bool,
+) -> (List<NewStep>, List<Date>) {
   proved require are_paired_in_order(kept, from, pairing)
 
-  claim every date in result {
+  claim if fill { has_the_copies(kept, result.0, from, pairing) } else { result.0 == kept }
+  claim times_rise(result.0)
+  claim every date in result.1 {
     any step in kept { is_in_gap_after(step.time.date, date, from, pairing) }
   }
 
-  claim every step in kept {
-    every date: Date {
-      if is_in_gap_after(step.time.date, date, from, pairing) { result.has(date) }
-    }
-  }
-
-  claim dates_rise(result)
+  claim every step in kept { has_the_gap_after(step.time.date, result.1, from, pairing) }
+  claim dates_rise(result.1)
 
   days = kept.chunks_by(step => step.time.date)
   proof chunks_are_days(kept)
-  var invented = List<Date>()
+  var filled = List<NewStep>(), invented = List<Date>()
   for at, day in days {
     invariant every date in invented {
       any i in 0..at { is_in_gap_after(days[i][0].time.date, date, from, pairing) }
     }
 
     invariant every i in 0..at {
-      every date: Date {
-        if is_in_gap_after(days[i][0].time.date, date, from, pairing) { invented.has(date) }
-      }
+      has_the_gap_after(days[i][0].time.date, invented, from, pairing)
     }
 
     invariant dates_rise(invented)
 
-    prove every date in invented { date.day_number() < day[0].time.date.day_number() }
-    invented.append(unpaired_days_after(day[0].time.date, from, pairing))
-  }
-
-  invented
-}
-
-fn with_copies(kept: [NewStep], from: Calendar, pairing: Pairing) -> List<NewStep> {
-  proved require are_paired_in_order(kept, from, pairing)
-
-  claim has_the_copies(kept, result, from, pairing)
-  claim times_rise(result)
-
-  days = kept.chunks_by(step => step.time.date)
-  proof chunks_are_days(kept)
-  var steps = List<NewStep>()
-  for at, day in days {
-    invariant every new in steps {
+    invariant every new in filled {
       any i in 0..at {
         new.time.date == days[i][0].time.date
           or is_in_gap_after(days[i][0].time.date, new.time.date, from, pairing)
       }
     }
 
-    invariant every new in steps { is_kept_or_copied(new, kept, from, pairing) }
+    invariant every new in filled { is_kept_or_copied(new, kept, from, pairing) }
     invariant every i in 0..at {
-      every step in days[i] { is_filled_from(step, steps, from, pairing) }
+      every step in days[i] {
+        if fill { is_filled_from(step, filled, from, pairing) }
+      }
     }
 
-    invariant times_rise(steps)
+    invariant times_rise(filled)
 
-    prove every new in steps { new.time.date.day_number() < day[0].time.date.day_number() }
-    steps.append(day_with_copies(day, from, pairing))
+    prove every date in invented { date.day_number() < day[0].time.date.day_number() }
+    prove every new in filled { new.time.date.day_number() < day[0].time.date.day_number() }
+    gap = unpaired_days_after(day[0].time.date, from, pairing)
+    if fill { filled.append(day_with_copies(day, gap)) }
+    invented.append(gap)
   }
 
-  steps
+  (if fill { filled } else { kept }, invented)
 }
 
-fn day_with_copies(day: [NewStep], from: Calendar, pairing: Pairing) -> List<NewStep> {
-  // As in `shifted_steps`, the index needs a plain `require`.
-  require day.size > 0
+// Returns a day's steps, and then a copy of them on each of the dates that directly follow it.
+fn day_with_copies(day: [NewStep], dates: [Date]) -> List<NewStep> {
   proved require is_one_day(day)
+  proved require every i, date in dates {
+    date.day_number() == day[0].time.date.day_number() + 1 + i
+  }
 
-  claim has_the_copies(day, result, from, pairing)
+  claim every new in result { is_step_or_copy(new, day, dates) }
+  claim every step in day {
+    result.has(step) and every date in dates { result.has(copy_on(step, date)) }
+  }
+
   claim times_rise(result)
 
   var steps = copy day
-  dates = unpaired_days_after(day[0].time.date, from, pairing)
   for at, date in dates {
     invariant every new in steps {
-      is_kept_or_copied(new, day, from, pairing)
+      is_step_or_copy(new, day, dates)
         and new.time.date.day_number() <= day[0].time.date.day_number() + at
     }
 

@@ -9,8 +9,20 @@ spec fn are_paired_in_order(kept: [NewStep], from: Calendar, pairing: Pairing) -
   }
 }
 
+spec fn has_the_gap_after(kept: Date, dates: [Date], from: Calendar, pairing: Pairing) -> Bool {
+  every date: Date {
+    if is_in_gap_after(kept, date, from, pairing) { dates.has(date) }
+  }
+}
+
 spec fn copy_on(step: NewStep, date: Date) -> NewStep {
   NewStep { ..step, time: Timestamp { ..step.time, date }, is_copy: true }
+}
+
+spec fn is_step_or_copy(new: NewStep, day: [NewStep], dates: [Date]) -> Bool {
+  any step in day {
+    new == step or (dates.has(new.time.date) and new == copy_on(step, new.time.date))
+  }
 }
 
 spec fn is_kept_or_copied(new: NewStep, kept: [NewStep], from: Calendar, pairing: Pairing) -> Bool {
