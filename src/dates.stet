@@ -63,7 +63,7 @@ pub fn Date.day_of_year(self) -> Int {
   @calendar.days_before_month(@year, @month) + @day
 }
 
-// The number of days since 0000-01-01 in the date's own calendar. The laws in proved.stet show
+// The number of days since 0000-01-01 in the date's own calendar. The laws in laws/dates.stet show
 // that it's the right one.
 pub fn Date.day_number(self) -> Int {
   claim has_day_number(@calendar, result)
