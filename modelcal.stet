@@ -14,7 +14,7 @@ import ./src/partners {
   unpaired_days_after,
 }
 import ./src/problems
-import ./src/timestamps { second_number }
+import ./src/timestamps { has_same_time_of_day, second_number }
 import ./src/units
 
 pub type Calendar = calendars.Calendar

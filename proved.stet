@@ -13,4 +13,5 @@ import ./src/partners {
   gap_stays_in_its_year, has_partner, is_in_gap_after, partner, partners_keep_their_order,
 }
 import ./src/syntax
+import ./src/timestamps { has_same_time_of_day }
 import ./src/units { FixedUnit, has_fixed_length, unit_length }

@@ -48,7 +48,7 @@ pub proof fn data_keeps_its_year_and_time_of_day(
   claim if modelcal.align_lossy(steps, to, pairing, fill) returns aligned {
     every new in aligned.steps {
       new.time.date.year == steps[new.source].date.year
-        and modelcal.has_same_time_of_day(new.time, steps[new.source])
+        and has_same_time_of_day(new.time, steps[new.source])
     }
   }
 

@@ -23,11 +23,11 @@ pub proof fn months_keep_the_day_and_time(units: Units, count: Int, float: F64) 
   require units.unit is :months | :years
 
   claim if units.decode(count) returns time {
-    time.date.day == units.epoch.date.day and modelcal.has_same_time_of_day(time, units.epoch)
+    time.date.day == units.epoch.date.day and has_same_time_of_day(time, units.epoch)
   }
 
   claim if units.decode_rounded(float) returns time {
-    time.date.day == units.epoch.date.day and modelcal.has_same_time_of_day(time, units.epoch)
+    time.date.day == units.epoch.date.day and has_same_time_of_day(time, units.epoch)
   }
 }
 

@@ -10,6 +10,8 @@ pub proof fn date_text_reads_back(date: Date) { claim Date.parse(date.calendar, 
 
 pub proof fn timestamp_text_reads_back(time: Timestamp) {
   claim Timestamp.parse(time.date.calendar, "{time}") == time
+
+  // Months and years refuse an epoch with an offset, so `units_text_reads_back` needs this too.
   claim not syntax.has_offset("{time}")
 
   date = "{time.date}"
@@ -23,16 +25,16 @@ pub proof fn timestamp_text_reads_back(time: Timestamp) {
   // The prover can find these two by itself, but takes several times as long.
   prove syntax.read_timestamp(text) is some(parts)
     and parts.date == date
-    and syntax.is_in_utc_at(parts, 3600 * time.hour + 60 * time.minute + time.second)
-  prove Timestamp { date: time.date }.plus_seconds(
-    3600 * time.hour + 60 * time.minute + time.second
-  ) == time by {
+    and syntax.is_in_utc_at(parts, seconds_since_midnight(time))
+  prove Timestamp { date: time.date }.plus_seconds(seconds_since_midnight(time)) == time by {
     day_number_names_one_date(time.date)
   }
 }
 
 pub proof fn date_reads_as_its_midnight(date: Date) {
   claim Timestamp.parse(date.calendar, "{date}") == Timestamp { date }
+
+  // `units_text_reads_back` needs this for the same reason, when the epoch prints as just a date.
   claim not syntax.has_offset("{date}")
 
   text = "{date}"
@@ -86,8 +88,7 @@ pub proof fn zone_changes_nothing_on_its_own_clock(units: Units, zone: Str) {
   date_text_reads_back(units.epoch.date)
   prove if syntax.read_timestamp(epoch) is some(parts) {
     parts.date == "{units.epoch.date}"
-      and parts.second_of_day
-        == 3600 * units.epoch.hour + 60 * units.epoch.minute + units.epoch.second
+      and parts.second_of_day == seconds_since_midnight(units.epoch)
   }
 
   day_number_names_one_date(units.epoch.date)
@@ -106,13 +107,16 @@ pub proof fn what_reads_in_utc_reads_on_its_own_clock(calendar: Calendar, text: 
 
 // The rest only helps to prove the laws above.
 
+spec fn seconds_since_midnight(time: Timestamp) -> Int {
+  3600 * time.hour + 60 * time.minute + time.second
+}
+
 proof fn printed_timestamp_is_plain(time: Timestamp) {
   spec text = "{time}"
 
   claim syntax.is_plain_timestamp(text)
   claim text.bytes[..text.size - 9] == "{time.date}"
-  claim syntax.clock_seconds(text.bytes[text.size - 8..])
-    == 3600 * time.hour + 60 * time.minute + time.second
+  claim syntax.clock_seconds(text.bytes[text.size - 8..]) == seconds_since_midnight(time)
 
   clock = text.bytes[text.size - 8..]
 

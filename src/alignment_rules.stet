@@ -35,10 +35,6 @@ pub spec fn runs_forward(steps: [NewStep], calendar: Calendar) -> Bool {
   (every step in steps { step.time.date.calendar == calendar }) and times_rise(steps)
 }
 
-pub spec fn has_same_time_of_day(a: Timestamp, b: Timestamp) -> Bool {
-  a.hour == b.hour and a.minute == b.minute and a.second == b.second
-}
-
 pub spec fn is_moved(before: Timestamp, after: Timestamp, to: Calendar, pairing: Pairing) -> Bool {
   after.date.calendar == to
     and are_partners(before.date, after.date, pairing)

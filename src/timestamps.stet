@@ -105,3 +105,7 @@ pub spec fn second_number(time: Timestamp) -> Int {
 pub spec fn has_second_number(calendar: Calendar, seconds: Int) -> Bool {
   has_day_number(calendar, seconds.floor_div(24 * 60 * 60))
 }
+
+pub spec fn has_same_time_of_day(a: Timestamp, b: Timestamp) -> Bool {
+  a.hour == b.hour and a.minute == b.minute and a.second == b.second
+}

@@ -11,7 +11,7 @@ import ./floats { float_count, nearest_seconds }
 import ./month_counts
 import ./problems { Problem }
 import ./syntax
-import ./timestamps { Timestamp, ZonedTime, has_second_number, second_number }
+import ./timestamps { Timestamp, ZonedTime, has_same_time_of_day, has_second_number, second_number }
 
 pub type Unit = days | hours | minutes | seconds | months | years
 

@@ -30,6 +30,5 @@ pub spec fn has_its_day_after(date: Date, months: Int) -> Bool {
 
 // Whether a time is this many months after the epoch, on the same day and at the same time of day.
 pub spec fn is_months_after(epoch: Timestamp, months: Int, time: Timestamp) -> Bool {
-  has_moved_by(epoch.date, months, :exact(time.date))
-    and (time.hour, time.minute, time.second) == (epoch.hour, epoch.minute, epoch.second)
+  has_moved_by(epoch.date, months, :exact(time.date)) and has_same_time_of_day(time, epoch)
 }
