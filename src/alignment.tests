@@ -1,18 +1,9 @@
 import random
 import ./calendars { max_year }
+import ./samples { every_noon, whole_year }
 
 fn axis(calendar: Calendar, times: [Str]) -> List<Timestamp> {
   times.map(time => Timestamp.parse(calendar, time))
-}
-
-fn every_noon(calendar: Calendar, first_year: Int, last_year: Int) -> List<Timestamp> {
-  start = Date.new(calendar, first_year, 1, 1)
-  var steps = List<Timestamp>()
-  for count in 0..start.days_until(Date.new(calendar, last_year + 1, 1, 1)) {
-    steps.push(Timestamp { date: start.plus_days(count), hour: 12 })
-  }
-
-  steps
 }
 
 fn Alignment.times(self) -> List<Timestamp> { @steps.map(step => step.time) }
@@ -229,8 +220,8 @@ fn model_align(steps: [Timestamp], to: Calendar, pairing: Pairing, fill: Bool) -
   first = steps.first() else return model
   var last_kept = List<Size>()
   for year in first.date.year..=steps[steps.size - 1].date.year + 1 {
-    old_days = every_noon(first.date.calendar, year, year).map(noon => noon.date)
-    for date in every_noon(to, year, year).map(noon => noon.date) {
+    old_days = whole_year(first.date.calendar, year)
+    for date in whole_year(to, year) {
       old_day = old_days.first_where(day => model_pairs(day, date, pairing))
       if old_day is some(before) {
         last_kept.clear()

@@ -40,7 +40,7 @@ test "each name of a calendar is read, in either case and with white space aroun
     ("proleptic_gregorian", Calendar.proleptic_gregorian),
   )
   expect Calendar.parse(name) == expected
-  expect Calendar.parse("\t{name.upper_ascii()} \r\n") == expected
+  expect Calendar.parse(" \t{name.upper_ascii()} \r\n") == expected
 }
 
 test "a name that's only close to a calendar's isn't guessed at" {
@@ -49,9 +49,6 @@ test "a name that's only close to a calendar's isn't guessed at" {
   expect Calendar.parse(name) fails :unknown_calendar(_)
 }
 
-expect Calendar.parse("365_day") == :no_leap
-expect Calendar.parse("366_day") == :all_leap
-expect Calendar.parse(" NOLEAP ") == :no_leap
 expect Calendar.parse("") fails :unknown_calendar("")
 expect Calendar.parse("360") fails :unknown_calendar("360")
 expect Calendar.parse(each("standard", "gregorian", "julian")) fails :has_julian_dates(_)

@@ -1,11 +1,5 @@
 import ./calendars { max_year }
-
-fn whole_year(calendar: Calendar, year: Int) -> List<Date> {
-  start = Date.new(calendar, year, 1, 1)
-  var days = List<Date>()
-  for count in 0..calendar.days_in_year(year) { days.push(start.plus_days(count)) }
-  days
-}
+import ./samples { whole_year }
 
 fn described(shifts: [Shift]) -> List<Text> {
   shifts.map(shift => "{shift.index}: {shift.before} to {shift.after}")

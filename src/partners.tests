@@ -1,9 +1,4 @@
-fn whole_year(calendar: Calendar, year: Int) -> List<Date> {
-  start = Date.new(calendar, year, 1, 1)
-  var days = List<Date>()
-  for count in 0..calendar.days_in_year(year) { days.push(start.plus_days(count)) }
-  days
-}
+import ./samples { whole_year }
 
 // The days of a year that have no partner, each as its month and day.
 fn left_over(from: Calendar, year: Int, to: Calendar, pairing: Pairing) -> Text {
