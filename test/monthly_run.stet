@@ -1,15 +1,6 @@
 // Takes the monthly time axis of a 100,000-year run through the built package.
 import modelcal { Calendar, Units }
-
-type WrongAnswer { what: Text }
-
-WrongAnswer is Shown {
-  fn text(self) -> Text { @what }
-}
-
-fn check(holds: Bool, what: Str) {
-  if not holds { fail WrongAnswer { what } }
-}
+import ./checking { check }
 
 fn main() {
   for calendar in Calendar.all {

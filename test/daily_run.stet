@@ -1,17 +1,8 @@
 // Takes the daily time axis of a 10,000-year run through the built package.
 import modelcal { Date, Units }
+import ./checking { check }
 
 const years = 10_000
-
-type WrongAnswer { what: Text }
-
-WrongAnswer is Shown {
-  fn text(self) -> Text { @what }
-}
-
-fn check(holds: Bool, what: Str) {
-  if not holds { fail WrongAnswer { what } }
-}
 
 fn main() {
   units = Units.parse(:day_360, "days since 0001-01-01")

@@ -1,15 +1,6 @@
 // Lines up the hourly time axis of a 165-year run in the built package, from counts to counts.
 import modelcal { Pairing, Timestamp, Units }
-
-type WrongAnswer { what: Text }
-
-WrongAnswer is Shown {
-  fn text(self) -> Text { @what }
-}
-
-fn check(holds: Bool, what: Str) {
-  if not holds { fail WrongAnswer { what } }
-}
+import ./checking { check }
 
 fn main() {
   units = Units.parse(:day_360, "hours since 1850-01-01")
