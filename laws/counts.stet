@@ -54,7 +54,7 @@ pub proof fn encoded_float_decodes_back(units: Units, time: Timestamp) {
   }
 }
 
-// Encoding never fails this near. NOTES.md promises that for ten times as far, where it's only
+// Encoding never fails this near. README.md promises that for ten times as far, where it's only
 // tested. The prover allows for a rounding in each conversion between Int and F64, though those are
 // exact here.
 pub proof fn timestamp_survives_as_a_float(units: Units, time: Timestamp) {
