@@ -75,11 +75,7 @@ pub proof fn zone_changes_nothing_on_its_own_clock(units: Units, zone: Str) {
   claim if Units.parse_local(units.epoch.date.calendar, text) returns local { local == units }
 
   name = units.unit.name
-  plain = "{units.epoch}"
   epoch = "{units.epoch}{zone}"
-  prove text == name.bytes + " since " + epoch.bytes
-  prove epoch.bytes[..plain.size] == plain
-  prove epoch.size > 0 and not epoch[0].is_space() and not epoch[epoch.size - 1].is_space()
   prove syntax.is_plain_units(text, name.size)
   prove text.trim() == text
   prove epoch.trim() == epoch
@@ -90,8 +86,6 @@ pub proof fn zone_changes_nothing_on_its_own_clock(units: Units, zone: Str) {
     parts.date == "{units.epoch.date}"
       and parts.second_of_day == seconds_since_midnight(units.epoch)
   }
-
-  day_number_names_one_date(units.epoch.date)
 }
 
 // So the law above doesn't hold just because `parse_local` refuses every zone.

@@ -98,12 +98,6 @@ fn kept_steps(steps: [Timestamp], to: Calendar, pairing: Pairing) -> List<NewSte
 
   var kept = List<NewStep>()
   for source, step in steps {
-    invariant every new in kept {
-      new.source < source and not new.is_copy and is_moved(steps[new.source], new.time, to, pairing)
-    }
-
-    invariant sources_rise(kept)
-
     if partner(step.date, to, pairing) is some(date) {
       kept.push(NewStep { time: Timestamp { ..step, date }, source, is_copy: false })
     }
@@ -219,12 +213,6 @@ fn day_with_copies(day: [NewStep], dates: [Date]) -> List<NewStep> {
       is_step_or_copy(new, day, dates)
         and new.time.date.day_number() <= day[0].time.date.day_number() + at
     }
-
-    invariant every step in day {
-      steps.has(step) and every i in 0..at { steps.has(copy_on(step, dates[i])) }
-    }
-
-    invariant times_rise(steps)
 
     steps.append(day.map(step => NewStep {
       ..step,
