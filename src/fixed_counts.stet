@@ -3,7 +3,7 @@
 import ./floats { float_count, nearest_seconds }
 import ./problems { Problem }
 import ./timestamps { Timestamp }
-import ./units { FixedUnit }
+import ./units { FixedUnit, FixedUnits }
 
 pub table seconds_in(unit: FixedUnit) -> Int {
   :days             => 86_400
@@ -13,23 +13,26 @@ pub table seconds_in(unit: FixedUnit) -> Int {
   :months or :years => never
 }
 
-pub fn decode(epoch: Timestamp, unit: FixedUnit, count: Int) -> Timestamp fails Problem {
-  epoch.plus_seconds(count.checked_mul(seconds_in(unit)) else fail :out_of_range)
+pub fn decode(units: FixedUnits, count: Int) -> Timestamp fails Problem {
+  units.epoch.plus_seconds(count.checked_mul(seconds_in(units.unit)) else fail :out_of_range)
 }
 
-pub fn encode(epoch: Timestamp, unit: FixedUnit, time: Timestamp) -> Int fails Problem {
-  seconds = epoch.seconds_until(time)
-  if seconds % seconds_in(unit) != 0 { fail :not_a_whole_number(unit) }
-  seconds / seconds_in(unit)
+pub fn encode(units: FixedUnits, time: Timestamp) -> Int fails Problem {
+  seconds = units.epoch.seconds_until(time)
+
+  // Multiplying back is faster than taking the remainder.
+  count = seconds / seconds_in(units.unit)
+  if count * seconds_in(units.unit) != seconds { fail :not_a_whole_number(units.unit) }
+  count
 }
 
-pub fn decode_rounded(epoch: Timestamp, unit: FixedUnit, count: F64) -> Timestamp fails Problem {
-  epoch.plus_seconds(nearest_seconds(count, unit) else fail :out_of_range)
+pub fn decode_rounded(units: FixedUnits, count: F64) -> Timestamp fails Problem {
+  units.epoch.plus_seconds(nearest_seconds(count, units.unit) else fail :out_of_range)
 }
 
-pub fn encode_rounded(epoch: Timestamp, unit: FixedUnit, time: Timestamp) -> F64 fails Problem {
-  seconds = epoch.seconds_until(time)
-  count = float_count(seconds, unit)
-  if nearest_seconds(count, unit) != seconds { fail :too_far_for_a_float }
+pub fn encode_rounded(units: FixedUnits, time: Timestamp) -> F64 fails Problem {
+  seconds = units.epoch.seconds_until(time)
+  count = float_count(seconds, units.unit)
+  if nearest_seconds(count, units.unit) != seconds { fail :too_far_for_a_float }
   count
 }

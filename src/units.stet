@@ -25,6 +25,10 @@ fn is_in_months(unit: Unit) -> Bool { unit is :months | :years }
 // written, and `parse_local` leaves it as it was written.
 pub data Units { unit: Unit, epoch: Timestamp }
 
+// The code for each kind takes the whole units, since passing the epoch by itself would copy it.
+pub type FixedUnits = Units where it.unit is :days | :hours | :minutes | :seconds
+pub type MonthUnits = Units where it.unit is :months | :years
+
 // Returns the timestamp that's this many units after the epoch. A count of months or years fails
 // with `:would_clamp` if it lands in a month that lacks the epoch's day.
 pub fn Units.decode(self, count: Int) -> Timestamp fails Problem {
@@ -50,9 +54,9 @@ pub fn Units.decode(self, count: Int) -> Timestamp fails Problem {
   }
 
   if is_in_months(@unit) {
-    month_counts.decode(@epoch, @unit, count)
+    month_counts.decode(self, count)
   } else {
-    fixed_counts.decode(@epoch, @unit, count)
+    fixed_counts.decode(self, count)
   }
 }
 
@@ -77,9 +81,9 @@ pub fn Units.encode(self, time: Timestamp) -> Int fails Problem {
   }
 
   if is_in_months(@unit) {
-    month_counts.encode(@epoch, @unit, time)
+    month_counts.encode(self, time)
   } else {
-    fixed_counts.encode(@epoch, @unit, time)
+    fixed_counts.encode(self, time)
   }
 }
 
@@ -113,9 +117,9 @@ pub fn Units.decode_rounded(self, count: F64) -> Timestamp fails Problem {
 
   if not count.is_finite() { fail :not_finite }
   if is_in_months(@unit) {
-    month_counts.decode_float(@epoch, @unit, count)
+    month_counts.decode_float(self, count)
   } else {
-    fixed_counts.decode_rounded(@epoch, @unit, count)
+    fixed_counts.decode_rounded(self, count)
   }
 }
 
@@ -138,8 +142,8 @@ pub fn Units.encode_rounded(self, time: Timestamp) -> F64 fails Problem {
   }
 
   if is_in_months(@unit) {
-    month_counts.encode_float(@epoch, @unit, time)
+    month_counts.encode_float(self, time)
   } else {
-    fixed_counts.encode_rounded(@epoch, @unit, time)
+    fixed_counts.encode_rounded(self, time)
   }
 }
