@@ -16,6 +16,8 @@ pub fn Units.parse(calendar: Calendar, text: Str) -> Units fails Problem {
   claim if succeeds { result.epoch.date.calendar == calendar }
 
   (unit, zoned) = parse_unit_and_epoch(calendar, text)
+
+  // An epoch that's out of range in UTC is refused for that, and not for its offset.
   epoch = zoned.in_utc()
   check_offset(unit, zoned)
   Units { unit, epoch }
